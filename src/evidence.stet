@@ -1,0 +1,61 @@
+// Counts cells by what was written to them, and measures how much that leaves unknown.
+
+import ./tables { Bit }
+
+pub const reading_count = 256
+
+// Cells as they were read and written. `written` has a bit for each reading, lowest bit first.
+pub data Samples { readings: [u8], written: [u8] } where readings.size == 8 * written.size
+
+// The cells of some group, by the bit that was written to them.
+pub data Tally { zeros: Size = 0, ones: Size = 0 }
+
+pub fn Tally.cells(self) -> Int { @zeros + @ones }
+
+pub fn Tally.wrong(self, guess: Bit) -> Size {
+  if guess == 0 { @ones } else { @zeros }
+}
+
+pub fn Tally.plus(self, other: Tally) -> Tally {
+  Tally { zeros: @zeros + other.zeros, ones: @ones + other.ones }
+}
+
+// Returns how many bits it would take to say what was written to all of the group's cells.
+pub fn Tally.unknown_bits(self) -> F64 {
+  if @zeros == 0 or @ones == 0 { return 0.0 }
+  (zeros, ones) = (F64(@zeros), F64(@ones))
+
+  // log1p keeps the precision of the larger count's term when the other count is tiny.
+  (zeros * (ones / zeros).log1p() + ones * (zeros / ones).log1p()) / F64(2).ln()
+}
+
+pub fn total(groups: [Tally]) -> Tally {
+  var sum = Tally {}
+  for group in groups { sum = sum.plus(group) }
+  sum
+}
+
+// Returns the bits that are still unknown to someone who is told each cell's group.
+pub fn unknown_bits(groups: [Tally]) -> F64 {
+  var sum = 0.0
+  for group in groups { sum += group.unknown_bits() }
+  sum
+}
+
+// A tally for each value that a cell's byte can have.
+pub type Histogram = [Tally; reading_count]
+
+pub fn histogram(samples: Samples) -> Histogram {
+  var counts = [0; 2 * reading_count]
+  for at, bits in samples.written {
+    readings = samples.readings[8 * at..8 * at + 8]
+    for k in 0..8 { counts[2 * Int(readings[k]) + Int((bits >> k) & 1)] += 1 }
+  }
+
+  var tallies = [Tally {}; reading_count]
+  for reading, edit tally in tallies {
+    tally = Tally { zeros: counts[2 * reading], ones: counts[2 * reading + 1] }
+  }
+
+  tallies
+}
