@@ -1,0 +1,94 @@
+// Divides the readings on one side of the best-guess boundary into confidence levels.
+//
+// A `side` has a tally for each reading, from the boundary outward, and a position in it is a
+// distance from the boundary. All of its cells get the same `guess`.
+
+import ./evidence { Tally }
+import ./tables { Bit }
+
+// A run of neighboring readings that are treated as equally doubtful.
+data Pool { start: Size, tally: Tally }
+
+// Returns the distance at which each level starts. The first is 0.
+pub fn choose_starts(side: [Tally], guess: Bit, level_count: Size) -> List<Size> {
+  require 1 <= level_count <= side.size
+
+  pools = pool_readings(side, guess)
+  if pools.size < level_count {
+    return with_spare_starts(pools.map(pool => pool.start), level_count)
+  }
+
+  best_groups(pools.map(pool => pool.tally), level_count).map(first => pools[first].start)
+}
+
+// Merges neighbors until each pool has a smaller share of wrong guesses than the one before it (the
+// pool-adjacent-violators algorithm). Without this, a few stuck cells at the end of the scale could
+// get the top level to themselves, and would be the least reliable cells with the most confidence.
+fn pool_readings(side: [Tally], guess: Bit) -> List<Pool> {
+  var pools = List<Pool>()
+  for distance, tally in side {
+    var outer = Pool { start: distance, tally }
+    while pools.last() is some(inner) and not is_more_doubtful(inner.tally, outer.tally, guess) {
+      outer = Pool { start: inner.start, tally: inner.tally.plus(outer.tally) }
+      _ = pools.pop()
+    }
+
+    pools.push(outer)
+  }
+
+  pools
+}
+
+// It's false if either is empty, so a reading that was never seen joins a neighbor's pool.
+fn is_more_doubtful(a: Tally, b: Tally, guess: Bit) -> Bool {
+  i128(a.wrong(guess)) * i128(b.cells()) > i128(b.wrong(guess)) * i128(a.cells())
+}
+
+// The dynamic program. Cuts the tallies into the runs that leave the fewest bits unknown, and
+// returns the position at which each run starts.
+fn best_groups(tallies: [Tally], group_count: Size) -> List<Size> {
+  require 1 <= group_count <= tallies.size
+
+  // least[cuts][start] is the fewest unknown bits for tallies[start..], with that many cuts in it.
+  var least = List<List<F64>>()
+  least.push(List.filled_by(tallies.size, start => evidence.total(tallies[start..]).unknown_bits()))
+  for cuts in 1..group_count - 1 {
+    row = List.filled_by(tallies.size - cuts, start => best_cut(tallies, start, least[cuts - 1]).1)
+    least.push(row)
+  }
+
+  var starts: List<Size> = [0]
+  for cuts in reverse 0..group_count - 1 {
+    starts.push(best_cut(tallies, starts[starts.size - 1], least[cuts]).0)
+  }
+
+  starts
+}
+
+// Returns where to end the run that begins at `start`, and the unknown bits from `start` on, given
+// the fewest for what would remain after each cut. A tie goes to the earlier cut, which leaves
+// fewer doubtful cells to send.
+fn best_cut(tallies: [Tally], start: Size, least_after: [F64]) -> (Size, F64) {
+  require start + 1 < least_after.size <= tallies.size
+
+  var run = Tally {}, best = start + 1, least = F64.infinity()
+  for cut in start + 1..least_after.size {
+    run = run.plus(tallies[cut - 1])
+    unknown = run.unknown_bits() + least_after[cut]
+    if unknown < least { (best, least) = (cut, unknown) }
+  }
+
+  (best, least)
+}
+
+// Once every pool has a level, more levels add nothing. They go on the free readings nearest the
+// boundary, where cells are rarest and so cheapest to send.
+fn with_spare_starts(take starts: List<Size>, level_count: Size) -> List<Size> {
+  var distance: Size = 0
+  while starts.size < level_count {
+    if starts.get(distance) != distance { starts.insert(distance, distance) }
+    distance += 1
+  }
+
+  starts
+}

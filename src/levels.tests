@@ -1,0 +1,92 @@
+// Makes a side whose guess is 0, from the right and wrong guesses at each reading.
+fn side_of(counts: [(Size, Size)]) -> List<Tally> {
+  counts.map(((right, wrong)) => Tally { zeros: right, ones: wrong })
+}
+
+fn groups_of(side: [Tally], starts: [Size]) -> List<Tally> {
+  List.filled_by(
+    starts.size,
+    i => evidence.total(side[starts[i]..(starts.get(i + 1) else side.size)]),
+  )
+}
+
+test "the cuts fall where the share of wrong guesses changes most" {
+  side = side_of([(50, 50), (55, 45), (900, 100), (910, 90), (9000, 1), (9000, 0)])
+  expect choose_starts(side, 0, 1) == [0]
+  expect choose_starts(side, 0, 2) == [0, 4]
+  expect choose_starts(side, 0, 3) == [0, 2, 4]
+  expect choose_starts(side, 0, 6) == [0, 1, 2, 3, 4, 5]
+}
+
+test "stuck cells at the end of the scale don't get the top level" {
+  side = side_of([(60, 40), (9000, 0), (9000, 0), (50, 50)])
+  expect choose_starts(side, 0, 2) == [0, 1]
+}
+
+test "levels that add nothing go next to the boundary" {
+  expect choose_starts(side_of([(0, 0), (0, 0), (0, 0), (0, 0), (9, 0), (9, 0)]), 0, 4)
+    == [0, 1, 2, 3]
+  expect choose_starts(side_of([(1, 1), (1, 1), (1, 1), (1, 1), (1, 1), (9, 0)]), 0, 4)
+    == [0, 1, 2, 5]
+  expect choose_starts(side_of([(1, 1), (9, 0), (9, 0), (9, 0), (9, 0)]), 0, 4) == [0, 1, 2, 3]
+}
+
+// The textbook entropy, which shares nothing with the code's.
+fn plain_unknown_bits(groups: [Tally]) -> F64 {
+  var sum = 0.0
+  for group in groups {
+    for count in [group.zeros, group.ones] {
+      if count > 0 {
+        sum -= F64(count) * (F64(count) / F64(group.zeros + group.ones)).log2()
+      }
+    }
+  }
+
+  sum
+}
+
+fn has_fewer_wrong_outward(groups: [Tally]) -> Bool {
+  seen = groups.filter(group => group.zeros + group.ones > 0)
+  every i in 1..seen.size {
+    seen[i].ones * seen[i - 1].zeros <= seen[i - 1].ones * seen[i].zeros
+  }
+}
+
+// Tries every set of at most `level_count` starts.
+fn least_by_search(side: [Tally], level_count: Size) -> F64 {
+  var least = F64.infinity()
+  for choice in 0..1 << (side.size - 1) {
+    if choice.count_ones() >= level_count { continue }
+    var starts: List<Size> = [0]
+    for distance in 1..side.size {
+      if (choice >> (distance - 1)) & 1 == 1 { starts.push(distance) }
+    }
+
+    groups = groups_of(side, starts)
+    if has_fewer_wrong_outward(groups) { least = min(least, plain_unknown_bits(groups)) }
+  }
+
+  least
+}
+
+type LevelCount = Int where 1 <= it <= 4
+
+test "no other levels keep more evidence" (
+  counts: [(u8, u8); 8],
+  level_count: LevelCount,
+  growth: Bool,
+) {
+  // With growth, wrong guesses mostly thin out as they do in a real cell, so fewer readings pool.
+  side = List.filled_by(8, i => Tally {
+    zeros: Int(counts[i].0) << (if growth { 2 * i } else { 0 }),
+    ones: counts[i].1,
+  })
+
+  starts = choose_starts(side, 0, level_count)
+  expect starts.size == level_count and starts[0] == 0 and starts[level_count - 1] < side.size
+  expect every i in 1..starts.size { starts[i - 1] < starts[i] }
+  expect plain_unknown_bits(groups_of(side, starts)) <= least_by_search(side, level_count) + 1e-6
+
+  mirrored = side.map(tally => Tally { zeros: tally.ones, ones: tally.zeros })
+  expect choose_starts(mirrored, 1, level_count) == starts
+}
