@@ -4,7 +4,7 @@
 // distance from the boundary. All of its cells get the same `guess`.
 
 import ./evidence { Tally }
-import ./tables { Bit }
+import ./tables { Bit, Certainty }
 
 // A run of neighboring readings that are treated as equally doubtful.
 data Pool { start: Size, tally: Tally }
@@ -91,4 +91,43 @@ fn with_spare_starts(take starts: List<Size>, level_count: Size) -> List<Size> {
   }
 
   starts
+}
+
+// Returns the certainty of each level. A reading's wrong guesses are taken at its pool's rate, and
+// half a cell is added to each count, so that a level with no wrong guess isn't infinitely certain.
+pub fn certainties(side: [Tally], guess: Bit, starts: [Size]) -> List<Certainty> {
+  rates = wrong_rates(side, guess)
+  var found = List<Certainty>(), certainty: Certainty = 0
+  for level, start in starts {
+    var cells = 0.0, wrong = 0.0
+    for distance in start..(starts.get(level + 1) else side.size) {
+      cells += F64(side[distance].cells())
+      wrong += F64(side[distance].cells()) * rates[distance]
+    }
+
+    // The pools' rates only fall outward. So if a level has too few cells to show that it's as
+    // certain as the one inside it, it still is.
+    hundredths = (100.0 * ((cells - wrong + 0.5) / (wrong + 0.5)).ln()).floor()
+    if hundredths > F64(certainty) {
+      certainty = Certainty(hundredths.to_int() else panic("the log of a count is small"))
+    }
+
+    found.push(certainty)
+  }
+
+  found
+}
+
+// Returns the share of wrong guesses in each reading's pool.
+fn wrong_rates(side: [Tally], guess: Bit) -> List<F64> {
+  var rates = List.filled(side.size, 0.0), end = side.size
+  for pool in reverse pool_readings(side, guess) {
+    if pool.tally.cells() > 0 {
+      rates[pool.start..end].fill(F64(pool.tally.wrong(guess)) / F64(pool.tally.cells()))
+    }
+
+    end = pool.start
+  }
+
+  rates
 }

@@ -31,6 +31,22 @@ test "levels that add nothing go next to the boundary" {
   expect choose_starts(side_of([(1, 1), (9, 0), (9, 0), (9, 0), (9, 0)]), 0, 4) == [0, 1, 2, 3]
 }
 
+test "a certainty is the log of the odds of a right guess, rounded down" {
+  // ln(60.5 / 40.5) = 0.401, ln(990.5 / 10.5) = 4.547 and ln(5000.5 / 0.5) = 9.210.
+  side = side_of([(60, 40), (490, 9), (500, 1), (5000, 0)])
+  expect certainties(side, 0, [0, 1, 3]) == [40, 454, 921]
+}
+
+test "a level with few cells or none is as certain as the one inside it" {
+  expect certainties(side_of([(0, 0), (5000, 0), (1, 0), (0, 0)]), 0, [0, 1, 2, 3])
+    == [0, 921, 921, 921]
+}
+
+test "a lucky level doesn't lend its certainty to a worse one outside it" {
+  // Each level is taken to have 50 of the 100 wrong guesses, and ln(950.5 / 50.5) = 2.935.
+  expect certainties(side_of([(1000, 0), (900, 100)]), 0, [0, 1]) == [293, 293]
+}
+
 // The textbook entropy, which shares nothing with the code's.
 fn plain_unknown_bits(groups: [Tally]) -> F64 {
   var sum = 0.0

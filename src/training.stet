@@ -1,0 +1,59 @@
+// Makes a boundary table from the tallies of one stage of wear.
+
+import ./evidence { Histogram, reading_count }
+import ./levels
+import ./tables { Bit, Boundary, ConfidenceBits, Table }
+
+pub table Untrainable | message: Literal {
+  no_evidence         | "no boundary guesses the written bits better than always guessing the same"
+  no_room             | "the best-guess boundary is too near the end of the scale for the levels"
+}
+
+// Readings below the boundary are guessed to be `low_bit`, and the rest to be the other bit.
+data Guess { low_bit: Bit, boundary: Boundary }
+
+pub fn train(tallies: Histogram, bits: ConfidenceBits) -> Table fails Untrainable {
+  Guess { low_bit, boundary } = best_guess(tallies) else fail Untrainable.no_evidence
+  level_count = if bits == 1 { 2 } else { 4 }
+  (below, above) = (tallies[..boundary].reversed(), tallies[boundary..])
+  if below.size < level_count or above.size < level_count { fail Untrainable.no_room }
+
+  // Once the guess is fixed, the two sides don't affect each other.
+  starts_below = levels.choose_starts(below, low_bit, level_count)
+  starts_above = levels.choose_starts(above, 1 - low_bit, level_count)
+  Table(
+    low_bit,
+    boundaries_around(boundary, starts_below, starts_above),
+    levels.certainties(below, low_bit, starts_below).reversed()
+      + levels.certainties(above, 1 - low_bit, starts_above),
+  )
+}
+
+// Turns each side's distances into readings. Both sides start at `middle`, which appears once.
+fn boundaries_around(middle: Boundary, below: [Size], above: [Size]) -> List<Boundary> {
+  var boundaries = List<Boundary>()
+  for level in reverse 1..below.size { boundaries.push(middle - below[level]) }
+  for distance in above { boundaries.push(middle + distance) }
+  boundaries
+}
+
+// Returns the guess that's wrong about the fewest cells, or none if it's no better than ignoring
+// the readings. Of several that tie, it takes the middle one, which centers it in an empty gap.
+fn best_guess(tallies: Histogram) -> Guess? {
+  all = evidence.total(tallies)
+  var fewest = min(all.zeros, all.ones), ties = List<Guess>()
+  for low_bit in 0..=1 {
+    for boundary in 1..reading_count {
+      wrong = evidence.total(tallies[..boundary]).wrong(low_bit)
+        + evidence.total(tallies[boundary..]).wrong(1 - low_bit)
+      if wrong < fewest {
+        fewest = wrong
+        ties = [Guess { low_bit, boundary }]
+      } else if wrong == fewest and not ties.is_empty() {
+        ties.push(Guess { low_bit, boundary })
+      }
+    }
+  }
+
+  ties.get(ties.size / 2)
+}
