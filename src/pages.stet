@@ -1,4 +1,4 @@
-// Packs a page of readings into a fixed number of bytes.
+// Packs a page of readings into a fixed number of bytes, and unpacks it.
 //
 // Bits fill each byte lowest first. A packed page has:
 //
@@ -14,7 +14,7 @@
 // because every cell starts at confidence 0, and only rises when a layer is seen to pass over it.
 
 import masks
-import ./tables { Confidence, Table }
+import ./tables { Bit, Confidence, Table }
 
 // The most cells in a page. With no more, a position fits in a u32 and a width in 5 bits.
 pub const max_cells = 1 << 31
@@ -167,4 +167,106 @@ inline fn Writer.put(edit self, bits: u64, count: Int, edit bytes: [u8]) {
   @whole_bytes += filled >> 3
   @pending = word >> (filled & 56)
   @pending_bits = filled & 7
+}
+
+// An unpacked cell is a byte, with the guess in its lowest bit and the confidence above that.
+pub fn cell_byte(guess: Bit, confidence: Confidence) -> u8 { u8(2 * confidence + guess) }
+
+pub table Damaged | message: Literal {
+  past_the_end    | "it lists a cell beyond its end"
+  bad_padding     | "its padding isn't zero"
+}
+
+// Fills `cells` with a byte for each cell. `top` is the top confidence of the page's table.
+pub fn unpack(packed: [u8], top: Confidence, edit cells: [u8]) fails Damaged {
+  require cells.size % 8 == 0, cells.size <= max_cells, cells.size / 8 <= packed.size
+
+  guess_bytes = cells.size / 8
+  unpack_layers(packed[guess_bytes..], top, edit cells)
+  add_guesses(packed[..guess_bytes], edit cells)
+}
+
+// It's quicker to lower the few listed cells than to raise the rest. So this starts every cell at
+// the top, and if the layers were cut off, takes back the rises that it never saw.
+fn unpack_layers(layers: [u8], top: Confidence, edit cells: [u8]) fails Damaged {
+  cells.fill(cell_byte(0, top))
+  var bit: Size = 0
+  for confidence in 0..top {
+    if read_layer(layers, edit bit, confidence, edit cells) is some(reached) {
+      lower_to(cell_byte(0, confidence + 1), edit cells[..reached])
+      lower_to(cell_byte(0, confidence), edit cells[reached..])
+      return
+    }
+  }
+
+  if bits_at(layers, bit) != 0 or layers[bit.ceil_div(8)..].any(byte => byte != 0) {
+    fail Damaged.bad_padding
+  }
+}
+
+// Lowers the cells that the layer lists, and moves `start` past it. If the layer is cut off, this
+// returns the first cell that it says nothing about.
+simd fn read_layer(
+  layers: [u8],
+  edit start: Size,
+  confidence: Confidence,
+  edit cells: [u8],
+) -> Size? fails Damaged {
+  end = 8 * layers.size
+  if start + width_bits > end { return 0 }
+  width = Width(bits_at(layers, start) & ((1 << width_bits) - 1))
+  low_bits = (u64(1) << width) - 1
+  listed = cell_byte(0, confidence)
+
+  var bit = start + width_bits, next: Size = 0
+  loop {
+    var word = bits_at(layers, bit), skipped = 0
+    while word.trailing_zeros() > max_zeros {
+      skipped += max_zeros
+      bit += max_zeros
+      if bit >= end { return next }
+      word = bits_at(layers, bit)
+    }
+
+    zeros = word.trailing_zeros()
+    bit += zeros + 1 + width
+    if bit > end { return next }
+
+    if skipped + zeros > cells.size { fail Damaged.past_the_end }  // So the shift can't overflow.
+    position = next + ((skipped + zeros) << width) + Int((word >> (zeros + 1)) & low_bits)
+    if position > cells.size { fail Damaged.past_the_end }
+    if position == cells.size { break }
+    cells[position] = min(cells[position], listed)
+    next = position + 1
+  }
+
+  start = bit
+  none
+}
+
+// Returns at least 57 bits, from this one on. Those after the last byte are zeros.
+inline fn bits_at(bytes: [u8], bit: Size) -> u64 {
+  require bit <= 8 * bytes.size
+
+  at = bit >> 3
+  word = if at + 8 <= bytes.size { bytes.load_le64(at) } else { bytes[at..].load_le64_padded() }
+  word >> (bit & 7)
+}
+
+simd fn lower_to(limit: u8, edit cells: [u8]) {
+  for edit cell in cells { cell = min(cell, limit) }
+}
+
+simd fn add_guesses(guesses: [u8], edit cells: [u8]) {
+  require cells.size == 8 * guesses.size
+
+  for word in 0..guesses.size / 4 {
+    bits = guesses.load_le32(4 * word)
+    edit block = cells[32 * word..32 * word + 32]
+    for k in 0..32 {
+      block[k] |= if (bits >> k) & 1 == 1 { u8(1) } else { 0 }
+    }
+  }
+
+  for at in guesses.size / 4 * 32..cells.size { cells[at] |= (guesses[at / 8] >> (at % 8)) & 1 }
 }

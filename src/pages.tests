@@ -89,3 +89,102 @@ test "a page whose cells all have one reading fits in the full size" {
   expect packer.pack(two_bits, readings, edit page)
   expect page == bytes_of(plain_bits(two_bits, readings), page.size)
 }
+
+fn unpacked(page: [u8], top: Confidence, cell_count: Size) -> List<u8> {
+  var cells = List.filled(cell_count, u8(0xff))
+  unpack(page, top, edit cells)
+  cells
+}
+
+test "cells that a cut layer never reached stay doubtful" {
+  // The hand-worked page above. Its first gap is whole in two bytes, but its last isn't.
+  page: List<u8> = [0b0001_1101, 0b010_00001, 0b1_100, 0]
+  expect unpacked(page, 1, 8) == [3, 2, 1, 3, 3, 2, 2, 2]
+  expect unpacked(page[..2], 1, 8) == [3, 2, 1, 1, 1, 0, 0, 0]
+  expect unpacked(page[..1], 1, 8) == [1, 0, 1, 1, 1, 0, 0, 0]
+}
+
+test "at every allowance the guesses are exact, and less room never adds confidence" (
+  scene: Scene,
+) {
+  (table, readings) = (scene.table(), scene.readings())
+  var roomier = readings.map(reading => cell_byte(table.guess(reading), table.confidence(reading)))
+  whole_size = plain_bits(table, readings).size.ceil_div(8)
+  expect whole_size <= full_size(readings.size)
+
+  for allowance in reverse scene.page_bytes..whole_size + 2 {
+    cells = unpacked(packed(table, readings, allowance), table.top_confidence(), readings.size)
+    if allowance >= whole_size { expect cells == roomier }
+    expect every at in 0..cells.size {
+      cells[at] % 2 == roomier[at] % 2 and cells[at] <= roomier[at]
+    }
+
+    roomier = cells
+  }
+}
+
+// Follows the format's words: every cell starts at 0, and rises when a layer passes over it.
+fn plain_unpacked(page: [u8], top: Confidence, cell_count: Size) -> List<u8> {
+  bits = List.filled_by(8 * page.size, at => Int(page[at / 8] >> (at % 8)) & 1)
+  var cells = bits[..cell_count].map(bit => u8(bit)), at = cell_count
+  for confidence in 0..top {
+    width = number_at(bits, edit at, 5) else return cells
+    var next = 0
+    while next <= cell_count {
+      zeros = bits[at..].find(1) else return cells
+      at += zeros + 1
+      gap = (zeros << width) + (number_at(bits, edit at, width) else return cells)
+      if next + gap > cell_count { fail Damaged.past_the_end }
+      for edit cell in cells[next..next + gap] {
+        if cell / 2 == confidence { cell += 2 }
+      }
+
+      next += gap + 1
+    }
+  }
+
+  if bits[at..].has(1) { fail Damaged.bad_padding }
+  cells
+}
+
+fn number_at(bits: [Int], edit at: Size, width: Int) -> Int? {
+  if at + width > bits.size { return none }
+  var number = 0
+  for k in 0..width { number += bits[at + k] << k }
+  at += width
+  number
+}
+
+fn expect_plain_unpacking(page: [u8], top: Confidence, cell_count: Size) {
+  expected = plain_unpacked(page, top, cell_count) catch damage {
+    _ = unpacked(page, top, cell_count) catch found {
+      expect found == damage
+      return
+    }
+
+    panic("the damage wasn't noticed")
+  }
+
+  expect unpacked(page, top, cell_count) == expected
+}
+
+test "unpacking matches a plain version, even after damage" (scene: Scene, room: u8, flip: u16?) {
+  var page = packed(scene.table(), scene.readings(), scene.page_bytes + room)
+  if flip is some(bit) and page.size > 0 { page[bit / 8 % page.size] ^= u8(1) << (bit % 8) }
+  expect_plain_unpacking(page, scene.table().top_confidence(), 8 * scene.page_bytes)
+}
+
+test "unpacking matches a plain version on any bytes" (page: List<u8>, guess_bytes: u8) {
+  expect_plain_unpacking(page, each(1, 3), 8 * min(Int(guess_bytes), page.size))
+}
+
+test "a damaged page is refused" {
+  expect unpacked([0, 0b010_00001, 0b1_100, 1], 1, 8) fails :bad_padding
+  expect unpacked([0, 0b010_00001, 0b1_1_100], 1, 8) fails :bad_padding
+  expect unpacked([0, 0b010_00001, 0b1000], 1, 8) fails :past_the_end
+  expect unpacked(
+    [0, 0b000_11111, 0, 0, 0, 0, 0xff, 0xff, 0xff, 0xff, 0xff],
+    1,
+    8,
+  ) fails :past_the_end
+}
