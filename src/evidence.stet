@@ -4,6 +4,8 @@ import ./tables { Bit }
 
 pub const reading_count = 256
 
+pub type Wear = u32  // how many times the cells have been programmed and erased
+
 // Cells as they were read and written. `written` has a bit for each reading, lowest bit first.
 pub data Samples { readings: [u8], written: [u8] } where readings.size == 8 * written.size
 
