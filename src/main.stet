@@ -3,13 +3,20 @@
 
 import cli
 import io
+import json
+import ./coders { Coder, PageBytes, Sizes, Stage }
 import ./evidence { Samples, Wear }
+import ./reports
 import ./sample_files
 import ./simulation
+import ./tables { ConfidenceBits }
+import ./training { Untrainable }
 
 // Squeezes fine flash readings into a best-guess bit and a bit or two of confidence.
 type Command =
   | simulate(folder: cli.File, Simulate)  // make samples from a simple model of worn cells
+  // choose boundaries for a folder of samples, and report the loss
+  | train(folder: cli.File, Train)
 
 data Simulate {
   wear: List<Wear>,                // a stage to make (default: 1000, 3000, 6000 and 10000)
@@ -19,8 +26,29 @@ data Simulate {
 
 type SampleBytes = u32 where it > 0
 
+data Train {
+  out: cli.File?,  // where to save the page coder
+  confidence_bits: ConfidenceBits = 2,  // the coder's bits of confidence, 1 or 2
+  page_bytes: PageBytes = 4096,  // the data in a page, at eight cells to a byte
+  allowance: Size?,  // a packed page's size, guesses included (default: a quarter over the page's)
+}
+  where allowance is not some(bytes) or page_bytes <= bytes <= 8 * page_bytes,
+    "--allowance has to be from 1 to 8 times --page-bytes"
+
 Command is cli.Cli
+Train is cli.Cli { out as "-o --out CODER", allowance as "--allowance BYTES" }
 Simulate is cli.Cli { wear as "--wear CYCLES" }
+
+type Refusal = untrainable(Wear, Untrainable) | output_is_input
+
+Refusal is Shown {
+  fn text(self) -> LogLine {
+    match self {
+      :untrainable(wear, reason) => "at wear {wear}, {reason.message}"
+      :output_is_input => "--out is one of the inputs"
+    }
+  }
+}
 
 const default_stages: List<Wear> = [1000, 3000, 6000, 10_000]
 
@@ -39,14 +67,55 @@ fn run_simulate(folder: Path, options: Simulate) {
   }
 }
 
+fn refuse_to_overwrite(out: Path?, inputs: [Path]) {
+  path = out else return
+  for input in inputs {
+    if io.is_same_file(path, input) { fail Refusal.output_is_input }
+  }
+}
+
+fn run_train(folder: Path, out: Path?, options: Train) {
+  page_bytes = options.page_bytes
+  sizes = Sizes {
+    page_bytes,
+    allowance: options.allowance else (page_bytes + page_bytes.ceil_div(4)),
+  }
+
+  wears = sample_files.list_stages(folder)
+  for wear in wears { refuse_to_overwrite(out, sample_files.paths(folder, wear)) }
+
+  var stages = List<Stage>(), sections = List<Text>()
+  for wear in wears {
+    (readings, written) = sample_files.load(folder, wear)
+    tallies = evidence.histogram(Samples { readings, written })
+    table = training.train(tallies, options.confidence_bits) catch reason {
+      fail Refusal.untrainable(wear, reason)
+    }
+
+    sections.push("Wear {wear}\n\n{reports.describe_table(table)}")
+    stages.push(Stage { wear, table })
+  }
+
+  if out is some(path) {
+    io.save_or_print(path, add => add("{json.encode(Coder { sizes, stages })}\n"))
+  }
+
+  io.with_stdout(add => add(sections.join("\n")))
+}
+
 fn run(command: Command) {
   match command {
     :simulate(folder, options) => run_simulate(folder.path(), options)
+    :train(folder, options) => run_train(folder.path(), options.out?.path(), options)
   }
 }
 
 fn main() -> u8 {
   command = cli.read<Command>("flashconf") catch e { return cli.report(e) }
-  run(command) catch e { return io.report(2, "flashconf: {e}") }
+  run(command) catch e {
+    exit_code: u8 = if e is io.Error(_) | Refusal(:output_is_input) { 2 } else { 1 }
+    return io.report(exit_code, "flashconf: {e}")
+  }
+
   0
 }

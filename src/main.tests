@@ -1,5 +1,5 @@
 // These tests run the real main on a simulated machine.
-import server/scenarios { CommandResult, read_file_bytes, run_command, write_file }
+import server/scenarios { CommandResult, read_file, read_file_bytes, run_command, write_file }
 
 fn with_tool(scene: fn()) { scenarios.run(main, autostart: false, scene) }
 
@@ -24,5 +24,71 @@ test "simulate writes nothing if it would replace a sample" with scenarios {
     expect run_command("simulate s --bytes 2") == refusal(2, `"s/3000.bits": it already exists`)
     expect read_file_bytes("s/3000.bits") == "mine".bytes
     expect read_file_bytes("s/1000.readings") is none
+  })
+}
+
+// Sixteen cells. The outer ones are always guessed right, and those at 99 and 100 three times in
+// four.
+const hand_readings: List<u8> = [
+  50, 50, 50, 50, 99, 99, 99, 99, 100, 100, 100, 100, 150, 150, 150, 150,
+]
+
+const hand_bits: List<u8> = [0b0111_1111, 0b0000_0001]
+
+fn write_hand_stage(wear: Str) {
+  write_file("s/{wear}.readings", hand_readings)
+  write_file("s/{wear}.bits", hand_bits)
+}
+
+test "train saves a table for each stage, in order of wear" with scenarios {
+  with_tool(() => {
+    write_hand_stage("10")
+    write_hand_stage("9")
+    write_file("s/notes.txt", "other files are ignored")
+    result = run_command("train s -o coder --confidence-bits 1 --page-bytes 2")
+    expect result.exit_code == 0 and result.stderr == ""
+    expect result.stdout.contains("   51-99      1           0      0.84\n")
+
+    // The odds are 4.5 / 0.5 and 3.5 / 1.5, and readings that weren't seen count as doubtful.
+    table = `{"low_bit":1,"boundaries":[51,100,150],"certainties":[219,84,84,219]}`
+    expect read_file("coder")
+      == `{"sizes":{"page_bytes":2,"allowance":3},"stages":[{"wear":9,"table":`
+        + table
+        + `},{"wear":10,"table":`
+        + table
+        + "}]}\n"
+  })
+}
+
+test "train refuses samples that it can't use, and saves nothing" with scenarios {
+  with_tool(() => {
+    expect run_command("train s -o coder") == refusal(2, `"s": no such file or folder`)
+    write_file("s/notes.txt", "")
+    expect run_command("train s -o coder")
+      == refusal(1, "the folder has no samples, such as 3000.readings and 3000.bits")
+
+    write_hand_stage("1")
+    write_file("s/2.bits", "")
+    expect run_command("train s -o coder") == refusal(2, `"s/2.readings": no such file or folder`)
+    write_file("s/2.readings", "abc")
+    expect run_command("train s -o coder") == refusal(1, "wear 2 has 3 readings but 0 written bits")
+    write_file("s/2.readings", "")
+    expect run_command("train s -o coder")
+      == refusal(1, "at wear 2, {Untrainable.no_evidence.message}")
+
+    name = each("02.bits", "new.readings", "-1.bits")
+    write_file("s/{name}", "")
+    expect run_command("train s -o coder")
+      == refusal(1, "\"{name}\" isn't named by its wear, as 3000.readings is")
+    expect read_file("coder") is none
+  })
+}
+
+test "train checks its options" with scenarios {
+  with_tool(() => {
+    write_hand_stage("1")
+    expect run_command("train s -o s/1.bits") == refusal(2, "--out is one of the inputs")
+    option = each("--allowance 4095", "--allowance 32769", "--page-bytes 0", "--confidence-bits 3")
+    expect run_command("train s {option}").exit_code == 2
   })
 }
