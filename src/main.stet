@@ -9,7 +9,7 @@ import ./evidence { Samples, Wear }
 import ./reports
 import ./sample_files
 import ./simulation
-import ./tables { ConfidenceBits }
+import ./tables { ConfidenceBits, Table }
 import ./training { Untrainable }
 
 // Squeezes fine flash readings into a best-guess bit and a bit or two of confidence.
@@ -84,16 +84,26 @@ fn run_train(folder: Path, out: Path?, options: Train) {
   wears = sample_files.list_stages(folder)
   for wear in wears { refuse_to_overwrite(out, sample_files.paths(folder, wear)) }
 
-  var stages = List<Stage>(), sections = List<Text>()
+  var stages = List<Stage>(), sections: List<Text> = [reports.legend]
   for wear in wears {
     (readings, written) = sample_files.load(folder, wear)
-    tallies = evidence.histogram(Samples { readings, written })
-    table = training.train(tallies, options.confidence_bits) catch reason {
-      fail Refusal.untrainable(wear, reason)
+    samples = Samples { readings, written }
+    tallies = evidence.histogram(samples)
+
+    // The report compares both sizes of table, but only the coder's own has to be possible.
+    var compared = List<Table>()
+    for bits in 1..=2 {
+      is_chosen = bits == options.confidence_bits
+      table = training.train(tallies, bits) catch reason {
+        if is_chosen { fail Refusal.untrainable(wear, reason) }
+        continue
+      }
+
+      if is_chosen { stages.push(Stage { wear, table }) }
+      compared.push(table)
     }
 
-    sections.push("Wear {wear}\n\n{reports.describe_table(table)}")
-    stages.push(Stage { wear, table })
+    sections.push(reports.describe_stage(wear, samples, tallies, compared, sizes))
   }
 
   if out is some(path) {

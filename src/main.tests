@@ -92,3 +92,45 @@ test "train checks its options" with scenarios {
     expect run_command("train s {option}").exit_code == 2
   })
 }
+
+test "the report, worked by hand" with scenarios {
+  with_tool(() => {
+    // The guesses are wrong for one cell in 8, and the fine readings narrow that to one in 4 of
+    // half the cells. So the guesses lose H(1/8) - H(1/4) / 2 = 0.543564 - 0.405639 bits for each
+    // cell.
+    write_hand_stage("7")
+    result = run_command("train s --page-bytes 2 --allowance 16")
+    expect result.exit_code == 0 and result.stderr == ""
+    expect result.stdout.starts_with(
+      reports.legend + "\n" + """
+        Wear 7: 16 cells, 2 guessed wrong
+
+        One bit of confidence
+          readings  guess  confidence  log odds
+              0-50      1           1      2.19
+             51-99      1           0      0.84
+           100-149      0           0      0.84
+           150-255      0           1      2.19
+
+          allowance  bits lost   share  pages cut
+                  2   137925.4  100.0%        1/1
+                  3   137925.4  100.0%        1/1
+               * 16        0.0    0.0%        0/1
+           no limit        0.0    0.0%        0/1
+
+        Two bits of confidence
+        """
+    )
+  })
+}
+
+test "the report leaves out a size that has no room, unless it's the coder's" with scenarios {
+  with_tool(() => {
+    write_file("s/1.readings", [u8(1), 1, 1, 1, 2, 2, 2, 2])
+    write_file("s/1.bits", [u8(0x0f)])
+    expect run_command("train s") == refusal(1, "at wear 1, {Untrainable.no_room.message}")
+    report = run_command("train s --confidence-bits 1").stdout
+    expect report.contains("One bit") and not report.contains("Two bits")
+    expect report.ends_with("   no limit        0.0      -        0/1\n")
+  })
+}
