@@ -6,21 +6,24 @@
 //   the layers    one for each confidence below the top, from 0 up, and not aligned to bytes
 //   the padding   zeros, up to the allowance
 //
-// A layer lists the cells that have its confidence. It's a 5-bit width w, and then the gap before
-// each listed cell, which is the number of cells passed over. One more gap reaches the page's end.
-// A gap g is a Rice code: g >> w zeros, a one, and the low w bits of g.
+// A layer divides the page into groups of 2^scale cells, and lists each group that has a cell of
+// the layer's confidence. It has scale + 1 in 5 bits, a width in 5 bits, and then the gap before
+// each listed group, which is the number of groups passed over. One more gap reaches the page's
+// end. A gap g is a Rice code: g >> width zeros, a one, and the low `width` bits of g.
 //
-// Whatever doesn't fit in the allowance is cut off, even in the middle of a code. That's safe
-// because every cell starts at confidence 0, and only rises when a layer is seen to pass over it.
+// Scale 0 is exact. If that doesn't fit, the layer is blurred to the finest scale that does, or
+// left out if none does, and no layers follow it. That's safe because every cell starts at
+// confidence 0, and only rises when a layer passes over its whole group. So a doubtful cell may
+// cast doubt on its neighbors, but is never taken for a confident one.
 
 import masks
 import ./tables { Bit, Confidence, Table }
 
-// The most cells in a page. With no more, a position fits in a u32 and a width in 5 bits.
-pub const max_cells = 1 << 31
+// The most cells in a page. With no more, a scale and a width each fit in their field.
+pub const max_cells = 1 << 30
 
-const width_bits = 5
-type Width = Int where 0 <= it < 1 << width_bits
+const field_bits = 5
+type Field = Int where 0 <= it < 1 << field_bits
 
 // The most zeros of a code that are handled at once, so that they and the rest of it fit in a word.
 const max_zeros = 24
@@ -28,7 +31,7 @@ const max_zeros = 24
 // Returns an allowance that any page of this many cells fits with all of its detail. No layer is
 // longer than it would be at width 0, which takes a bit for each cell and one for the end.
 pub fn full_size(cell_count: Size) -> Size {
-  (cell_count + 3 * (width_bits + cell_count + 1)).ceil_div(8)
+  (cell_count + 3 * (2 * field_bits + cell_count + 1)).ceil_div(8)
 }
 
 // Scratch space that's reused from page to page.
@@ -67,18 +70,23 @@ fn Packer.pack_layers(edit self, table: Table, readings: [u8], edit room: [u8]) 
   @positions.grow_to(readings.size + 8, 0)
   @layers.grow_to(full_size(readings.size) + 8, 0)
 
-  var writer = Writer {}
+  var writer = Writer {}, is_whole = true
   for confidence in 0..table.top_confidence() {
-    if writer.size() > room.size { break }
     count = find_cells(table, confidence, readings, edit @positions)
     @positions[count] = u32(readings.size)
-    writer = write_layer(@positions[..count + 1], writer, edit @layers)
+    fitted = fit_layer(edit @positions[..count + 1], 8 * room.size - writer.bit_count())
+    if fitted is some(layer) {
+      writer = write_layer(layer, @positions, writer, edit @layers)
+    }
+
+    is_whole = fitted?.scale == 0
+    if not is_whole { break }
   }
 
-  kept = min(writer.size(), room.size)
-  room[..kept].copy_from(@layers[..kept])
-  room[kept..].fill(0)
-  kept == writer.size()
+  used = writer.bit_count().ceil_div(8)
+  room[..used].copy_from(@layers[..used])
+  room[used..].fill(0)
+  is_whole
 }
 
 // Stores the positions of the cells that have this confidence, and returns how many there are.
@@ -127,18 +135,62 @@ simd fn find_cells(
   count
 }
 
-// The last position is the page's end.
-simd fn write_layer(positions: [u32], start: Writer, edit bytes: [u8]) -> Writer {
+data Layer { scale: Field, width: Field, gap_count: Size }
+
+// Returns the finest layer that takes at most `room_bits`. `positions` has the cells to list and
+// then the page's end, and its first `gap_count` items are changed to count that layer's groups.
+fn fit_layer(edit positions: [u32], room_bits: Int) -> Layer? {
   require positions.size > 0
 
-  // The logarithm of the mean gap is close to the best width for cells that fall at random.
-  passed_over = Int(positions[positions.size - 1]) - (positions.size - 1)
-  width = Width(max(u64(passed_over / positions.size).bit_width() - 1, 0))
+  var scale: Field = 0, gap_count = positions.size
+  loop {
+    // The logarithm of the mean gap is close to the best width for cells that fall at random.
+    group_count = Int(positions[gap_count - 1])
+    mean_gap = (group_count - (gap_count - 1)) / gap_count
+    width = Field(max(u64(mean_gap).bit_width() - 1, 0))
+    bits = 2 * field_bits + gap_count * (1 + width) + count_zeros(positions[..gap_count], width)
+    if bits <= room_bits { return Layer { scale, width, gap_count } }
+    if group_count <= 1 { return none }
+
+    gap_count = merge_pairs(edit positions[..gap_count])
+    scale += 1
+  }
+}
+
+// Returns how many zeros the gaps' codes begin with in all. The gaps add up to less than a page, so
+// nothing wraps.
+simd fn count_zeros(positions: [u32], width: Field) -> u32 {
+  require positions.size > 0
+
+  var zeros = positions[0] >> width
+  for i in 1..positions.size { zeros +%= (positions[i] -% positions[i - 1] -% 1) >> width }
+  zeros
+}
+
+// Moves to groups that are twice as large, and returns how many positions are left.
+fn merge_pairs(edit positions: [u32]) -> Size {
+  require positions.size > 0
+
+  var count: Size = 0, previous = u32.max_value()
+  for i in 0..positions.size - 1 {
+    group = positions[i] >> 1
+    positions[count] = group
+    count += Int(group != previous)
+    previous = group
+  }
+
+  positions[count] = positions[positions.size - 1].ceil_div(2)
+  count + 1
+}
+
+simd fn write_layer(layer: Layer, positions: [u32], start: Writer, edit bytes: [u8]) -> Writer {
+  width = layer.width
   low_bits = (u64(1) << width) - 1
 
   var writer = start, next = u64(0)
-  writer.put(u64(width), width_bits, edit bytes)
-  for position in positions {
+  writer.put(u64(layer.scale + 1), field_bits, edit bytes)
+  writer.put(u64(width), field_bits, edit bytes)
+  for position in positions[..layer.gap_count] {
     gap = u64(position) - next
     next = u64(position) + 1
     var zeros = Int(gap >> width)
@@ -156,7 +208,7 @@ simd fn write_layer(positions: [u32], start: Writer, edit bytes: [u8]) -> Writer
 // The bits after the last whole byte are in `pending`, and have been stored as well.
 data Writer { whole_bytes: Size = 0, pending: u64 = 0, pending_bits: Int where 0 <= it < 8 = 0 }
 
-fn Writer.size(self) -> Int { @whole_bytes + Int(@pending_bits > 0) }
+fn Writer.bit_count(self) -> Int { 8 * @whole_bytes + @pending_bits }
 
 inline fn Writer.put(edit self, bits: u64, count: Int, edit bytes: [u8]) {
   require 0 <= count <= 56
@@ -173,6 +225,7 @@ inline fn Writer.put(edit self, bits: u64, count: Int, edit bytes: [u8]) {
 pub fn cell_byte(guess: Bit, confidence: Confidence) -> u8 { u8(2 * confidence + guess) }
 
 pub table Damaged | message: Literal {
+  unfinished      | "a layer runs past its allowance"
   past_the_end    | "it lists a cell beyond its end"
   bad_padding     | "its padding isn't zero"
 }
@@ -187,61 +240,91 @@ pub fn unpack(packed: [u8], top: Confidence, edit cells: [u8]) fails Damaged {
 }
 
 // It's quicker to lower the few listed cells than to raise the rest. So this starts every cell at
-// the top, and if the layers were cut off, takes back the rises that it never saw.
+// the top, and if some layers are missing, takes back the rises that they would have given.
 fn unpack_layers(layers: [u8], top: Confidence, edit cells: [u8]) fails Damaged {
   cells.fill(cell_byte(0, top))
-  var bit: Size = 0
-  for confidence in 0..top {
-    if read_layer(layers, edit bit, confidence, edit cells) is some(reached) {
-      lower_to(cell_byte(0, confidence + 1), edit cells[..reached])
-      lower_to(cell_byte(0, confidence), edit cells[reached..])
-      return
+  var bit: Size = 0, layer_count: Confidence = 0
+  while layer_count < top {
+    fields = bits_at(layers, bit)
+    scale = Field.of(Int(fields % (1 << field_bits)) - 1) else break
+    width = Field((fields >> field_bits) % (1 << field_bits))
+    (start, listed) = (bit + 2 * field_bits, cell_byte(0, layer_count))
+    layer_count += 1
+    if scale > 0 {
+      bit = read_blurred_layer(layers, start, scale, width, listed, edit cells)
+      break
     }
+
+    bit = read_exact_layer(layers, start, width, listed, edit cells)
   }
 
   if bits_at(layers, bit) != 0 or layers[bit.ceil_div(8)..].any(byte => byte != 0) {
     fail Damaged.bad_padding
   }
+
+  if layer_count < top { lower_to(cell_byte(0, layer_count), edit cells) }
 }
 
-// Lowers the cells that the layer lists, and moves `start` past it. If the layer is cut off, this
-// returns the first cell that it says nothing about.
-simd fn read_layer(
+// Lowers the listed cells to the byte `listed`, and returns the bit after the layer.
+simd fn read_exact_layer(
   layers: [u8],
-  edit start: Size,
-  confidence: Confidence,
+  start: Size,
+  width: Field,
+  listed: u8,
   edit cells: [u8],
-) -> Size? fails Damaged {
-  end = 8 * layers.size
-  if start + width_bits > end { return 0 }
-  width = Width(bits_at(layers, start) & ((1 << width_bits) - 1))
-  low_bits = (u64(1) << width) - 1
-  listed = cell_byte(0, confidence)
+) -> Size fails Damaged {
+  read_gaps(layers, start, width, cells.size, at => cells[at] = min(cells[at], listed))
+}
 
-  var bit = start + width_bits, next: Size = 0
+simd fn read_blurred_layer(
+  layers: [u8],
+  start: Size,
+  scale: Field,
+  width: Field,
+  listed: u8,
+  edit cells: [u8],
+) -> Size fails Damaged {
+  read_gaps(layers, start, width, cells.size.ceil_div(1 << scale), group => {
+    for edit cell in cells[group << scale..min((group + 1) << scale, cells.size)] {
+      cell = min(cell, listed)
+    }
+  })
+}
+
+// Calls `visit` with each listed group, and returns the bit after the last gap.
+inline fn read_gaps(
+  layers: [u8],
+  start: Size,
+  width: Field,
+  group_count: Size,
+  visit: fn(Size),
+) -> Size fails Damaged {
+  require group_count <= max_cells
+
+  end = 8 * layers.size
+  low_bits = (u64(1) << width) - 1
+  var bit = start, next: Size = 0
+  if bit > end { fail Damaged.unfinished }
   loop {
     var word = bits_at(layers, bit), skipped = 0
     while word.trailing_zeros() > max_zeros {
       skipped += max_zeros
       bit += max_zeros
-      if bit >= end { return next }
+      if bit >= end { fail Damaged.unfinished }
       word = bits_at(layers, bit)
     }
 
     zeros = word.trailing_zeros()
     bit += zeros + 1 + width
-    if bit > end { return next }
+    if bit > end { fail Damaged.unfinished }
 
-    if skipped + zeros > cells.size { fail Damaged.past_the_end }  // So the shift can't overflow.
-    position = next + ((skipped + zeros) << width) + Int((word >> (zeros + 1)) & low_bits)
-    if position > cells.size { fail Damaged.past_the_end }
-    if position == cells.size { break }
-    cells[position] = min(cells[position], listed)
-    next = position + 1
+    if skipped + zeros > group_count { fail Damaged.past_the_end }  // So the shift can't overflow.
+    group = next + ((skipped + zeros) << width) + Int((word >> (zeros + 1)) & low_bits)
+    if group > group_count { fail Damaged.past_the_end }
+    if group == group_count { return bit }
+    visit(group)
+    next = group + 1
   }
-
-  start = bit
-  none
 }
 
 // Returns at least 57 bits, from this one on. Those after the last byte are zeros.

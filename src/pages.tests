@@ -9,37 +9,68 @@ fn packed(table: Table, readings: [u8], allowance: Size) -> List<u8> {
   page
 }
 
-test "the format, worked by hand" {
-  // Cell 2 is doubtful, so the gaps are 2 and 5 and the width is 1. In the order that they're sent,
-  // the width is 10000, and the gaps are 01 0 and 001 1.
-  readings: List<u8> = [0, 200, 105, 0, 0, 200, 200, 200]
-  expect packed(one_bit, readings, 4) == [0b0001_1101, 0b010_00001, 0b1_100, 0]
-  expect packed(one_bit, readings, 2) == [0b0001_1101, 0b010_00001]
-  expect packed(one_bit, readings, 1) == [0b0001_1101]
+// Sixteen cells, of which only cell 2 is doubtful.
+const hand_readings: List<u8> = [0, 200, 105, 0, 0, 200, 200, 200, 0, 0, 0, 0, 0, 0, 0, 0]
+
+// Turns bits that are written in the order that they're sent into bytes.
+fn sent(bits: Str) -> List<u8> {
+  digits = bits.replace(" ", "").bytes.map(digit => Int(digit - '0'))
+  bytes_of(digits, digits.size.ceil_div(8))
 }
 
-// Follows the format one bit at a time, with nothing cut off.
-fn plain_bits(table: Table, readings: [u8]) -> List<Int> {
-  var bits: List<Int> = readings.map(reading => table.guess(reading))
-  for confidence in 0..table.top_confidence() {
-    gaps =
-      readings.split_where(reading => table.confidence(reading) == confidence).map(run => run.size)
-    var width = 0
-    while (2 << width) * gaps.size <= gaps.sum() { width += 1 }
-    for k in 0..5 { bits.push((width >> k) & 1) }
-    for gap in gaps {
-      bits.grow_by(gap >> width, 0)
-      bits.push(1)
-      for k in 0..width { bits.push((gap >> k) & 1) }
-    }
+const hand_guesses = sent("10111000 11111111")
+
+// At scale 0 the gaps are 2 and 13, the width is 2, and the layer takes 19 bits. At scale 1 they're
+// 1 and 6, with 17 bits, and at scale 2 they're 0 and 3, with a width of 0 and 15 bits.
+const hand_exact = hand_guesses + sent("10000 01000  1 01  0001 10")
+const hand_blurred = hand_guesses + sent("11000 00000  1  0001")
+
+test "the format, worked by hand" {
+  expect packed(one_bit, hand_readings, 6) == hand_exact + [0]
+  expect packed(one_bit, hand_readings, 5) == hand_exact
+  expect packed(one_bit, hand_readings, 4) == hand_blurred
+  expect packed(one_bit, hand_readings, 3) == hand_guesses + [0]
+  expect packed(one_bit, hand_readings, 2) == hand_guesses
+}
+
+// Follows the format one bit at a time.
+fn plain_layer(confidences: [Confidence], confidence: Confidence, scale: Int) -> List<Int> {
+  is_listed = confidences.chunks(1 << scale).map(group => group.has(confidence))
+  gaps = is_listed.split_where(it_is => it_is).map(run => run.size)
+  var width = 0, bits = List<Int>()
+  while (2 << width) * gaps.size <= gaps.sum() { width += 1 }
+  for k in 0..5 { bits.push(((scale + 1) >> k) & 1) }
+  for k in 0..5 { bits.push((width >> k) & 1) }
+  for gap in gaps {
+    bits.grow_by(gap >> width, 0)
+    bits.push(1)
+    for k in 0..width { bits.push((gap >> k) & 1) }
   }
 
   bits
 }
 
+// Returns a page's bits without the padding, and whether it has all of its detail.
+fn plain_bits(table: Table, readings: [u8], allowance: Size) -> (List<Int>, Bool) {
+  confidences = readings.map(reading => table.confidence(reading))
+  var bits: List<Int> = readings.map(reading => table.guess(reading))
+  for confidence in 0..table.top_confidence() {
+    var scale = 0
+    while bits.size + plain_layer(confidences, confidence, scale).size > 8 * allowance {
+      if 1 << scale >= readings.size { return (bits, false) }
+      scale += 1
+    }
+
+    bits.extend(plain_layer(confidences, confidence, scale))
+    if scale > 0 { return (bits, false) }
+  }
+
+  (bits, true)
+}
+
 fn bytes_of(bits: [Int], size: Size) -> List<u8> {
   var bytes = List.filled(size, u8(0))
-  for at, bit in bits.first_items(8 * size) { bytes[at / 8] |= u8(bit) << (at % 8) }
+  for at, bit in bits { bytes[at / 8] |= u8(bit) << (at % 8) }
   bytes
 }
 
@@ -78,16 +109,15 @@ test "packing matches a plain version, with a packer that has been used" (
 
   var page = List.filled(scene.page_bytes + room, u8(0xff))
   is_whole = packer.pack(scene.table(), scene.readings(), edit page)
-  bits = plain_bits(scene.table(), scene.readings())
-  expect page == bytes_of(bits, page.size)
-  expect is_whole == (bits.size <= 8 * page.size)
+  (bits, has_all_detail) = plain_bits(scene.table(), scene.readings(), page.size)
+  expect page == bytes_of(bits, page.size) and is_whole == has_all_detail
 }
 
 test "a page whose cells all have one reading fits in the full size" {
   readings = List.filled(each(8, 64, 200), u8(each(0, 75, 85, 95, 100)))
   var page = List.filled(full_size(readings.size), u8(0)), packer = Packer()
   expect packer.pack(two_bits, readings, edit page)
-  expect page == bytes_of(plain_bits(two_bits, readings), page.size)
+  expect page == bytes_of(plain_bits(two_bits, readings, page.size).0, page.size)
 }
 
 fn unpacked(page: [u8], top: Confidence, cell_count: Size) -> List<u8> {
@@ -96,12 +126,10 @@ fn unpacked(page: [u8], top: Confidence, cell_count: Size) -> List<u8> {
   cells
 }
 
-test "cells that a cut layer never reached stay doubtful" {
-  // The hand-worked page above. Its first gap is whole in two bytes, but its last isn't.
-  page: List<u8> = [0b0001_1101, 0b010_00001, 0b1_100, 0]
-  expect unpacked(page, 1, 8) == [3, 2, 1, 3, 3, 2, 2, 2]
-  expect unpacked(page[..2], 1, 8) == [3, 2, 1, 1, 1, 0, 0, 0]
-  expect unpacked(page[..1], 1, 8) == [1, 0, 1, 1, 1, 0, 0, 0]
+test "with less room, a doubtful cell casts doubt on more of its neighbors" {
+  expect unpacked(hand_exact, 1, 16) == [3, 2, 1, 3, 3, 2, 2, 2, 3, 3, 3, 3, 3, 3, 3, 3]
+  expect unpacked(hand_blurred, 1, 16) == [1, 0, 1, 1, 3, 2, 2, 2, 3, 3, 3, 3, 3, 3, 3, 3]
+  expect unpacked(hand_guesses, 1, 16) == [1, 0, 1, 1, 1, 0, 0, 0, 1, 1, 1, 1, 1, 1, 1, 1]
 }
 
 test "at every allowance the guesses are exact, and less room never adds confidence" (
@@ -109,7 +137,7 @@ test "at every allowance the guesses are exact, and less room never adds confide
 ) {
   (table, readings) = (scene.table(), scene.readings())
   var roomier = readings.map(reading => cell_byte(table.guess(reading), table.confidence(reading)))
-  whole_size = plain_bits(table, readings).size.ceil_div(8)
+  whole_size = plain_bits(table, readings, 1 << 20).0.size.ceil_div(8)
   expect whole_size <= full_size(readings.size)
 
   for allowance in reverse scene.page_bytes..whole_size + 2 {
@@ -128,27 +156,34 @@ fn plain_unpacked(page: [u8], top: Confidence, cell_count: Size) -> List<u8> {
   bits = List.filled_by(8 * page.size, at => Int(page[at / 8] >> (at % 8)) & 1)
   var cells = bits[..cell_count].map(bit => u8(bit)), at = cell_count
   for confidence in 0..top {
-    width = number_at(bits, edit at, 5) else return cells
+    if not bits[at..].first_items(5).has(1) { break }
+    scale = number_at(bits, edit at, 5) - 1
+    width = number_at(bits, edit at, 5)
+    group_count = cell_count.ceil_div(1 << scale)
     var next = 0
-    while next <= cell_count {
-      zeros = bits[at..].find(1) else return cells
+    while next <= group_count {
+      zeros = bits[at..].find(1) else fail Damaged.unfinished
       at += zeros + 1
-      gap = (zeros << width) + (number_at(bits, edit at, width) else return cells)
-      if next + gap > cell_count { fail Damaged.past_the_end }
-      for edit cell in cells[next..next + gap] {
+      gap = (zeros << width) + number_at(bits, edit at, width)
+      if next + gap > group_count { fail Damaged.past_the_end }
+      for edit cell in cells[
+        min(next << scale, cell_count)..min((next + gap) << scale, cell_count)
+      ] {
         if cell / 2 == confidence { cell += 2 }
       }
 
       next += gap + 1
     }
+
+    if scale > 0 { break }
   }
 
   if bits[at..].has(1) { fail Damaged.bad_padding }
   cells
 }
 
-fn number_at(bits: [Int], edit at: Size, width: Int) -> Int? {
-  if at + width > bits.size { return none }
+fn number_at(bits: [Int], edit at: Size, width: Int) -> Int {
+  if at + width > bits.size { fail Damaged.unfinished }
   var number = 0
   for k in 0..width { number += bits[at + k] << k }
   at += width
@@ -179,12 +214,11 @@ test "unpacking matches a plain version on any bytes" (page: List<u8>, guess_byt
 }
 
 test "a damaged page is refused" {
-  expect unpacked([0, 0b010_00001, 0b1_100, 1], 1, 8) fails :bad_padding
-  expect unpacked([0, 0b010_00001, 0b1_1_100], 1, 8) fails :bad_padding
-  expect unpacked([0, 0b010_00001, 0b1000], 1, 8) fails :past_the_end
-  expect unpacked(
-    [0, 0b000_11111, 0, 0, 0, 0, 0xff, 0xff, 0xff, 0xff, 0xff],
-    1,
-    8,
-  ) fails :past_the_end
+  expect unpacked(hand_exact + [1], 1, 16) fails :bad_padding
+  expect unpacked(hand_guesses + sent("11000 00000  1  0001  1"), 3, 16) fails :bad_padding
+  expect unpacked(hand_exact[..each(3, 4)], 1, 16) fails :unfinished
+  expect unpacked(hand_guesses + sent("10000 01000  1 01  0001 01"), 1, 16) fails :past_the_end
+
+  widest = sent("10000 11111" + "0".repeat(40) + "1".repeat(32))
+  expect unpacked(hand_guesses + widest, 1, 16) fails :past_the_end
 }
