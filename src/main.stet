@@ -11,12 +11,14 @@ import ./sample_files
 import ./simulation
 import ./tables { ConfidenceBits, Table }
 import ./training { Untrainable }
+import ./transfer
 
 // Squeezes fine flash readings into a best-guess bit and a bit or two of confidence.
 type Command =
   | simulate(folder: cli.File, Simulate)  // make samples from a simple model of worn cells
-  // choose boundaries for a folder of samples, and report the loss
-  | train(folder: cli.File, Train)
+  | train(folder: cli.File, Train)        // choose boundaries for samples, and report the loss
+  | pack(Pack)                            // pack pages of fine readings
+  | unpack(Unpack)                        // turn packed pages into a byte for each cell
 
 data Simulate {
   wear: List<Wear>,                // a stage to make (default: 1000, 3000, 6000 and 10000)
@@ -28,23 +30,48 @@ type SampleBytes = u32 where it > 0
 
 data Train {
   out: cli.File?,  // where to save the page coder
-  confidence_bits: ConfidenceBits = 2,  // the coder's bits of confidence, 1 or 2
+  confidence_bits: ConfidenceBits = 2,  // the coder's bits of confidence
   page_bytes: PageBytes = 4096,  // the data in a page, at eight cells to a byte
   allowance: Size?,  // a packed page's size, guesses included (default: a quarter over the page's)
 }
   where allowance is not some(bytes) or page_bytes <= bytes <= 8 * page_bytes,
     "--allowance has to be from 1 to 8 times --page-bytes"
 
+data Pack {
+  coder: cli.File,
+  file: cli.FileOrDash?,
+  wear: Wear,      // the stage whose table to use
+  out: cli.File?,  // where to write (default: standard output)
+}
+
+data Unpack {
+  coder: cli.File,
+  file: cli.FileOrDash?,
+  out: cli.File?,  // where to write (default: standard output)
+}
+
 Command is cli.Cli
+
+Pack is cli.Cli {
+  coder as "CODER", file as "READINGS", wear as "--wear CYCLES", out as "-o --out"
+}
+
+Unpack is cli.Cli { coder as "CODER", file as "PACKED", out as "-o --out" }
 Train is cli.Cli { out as "-o --out CODER", allowance as "--allowance BYTES" }
 Simulate is cli.Cli { wear as "--wear CYCLES" }
 
-type Refusal = untrainable(Wear, Untrainable) | output_is_input
+type Refusal =
+  | untrainable(Wear, Untrainable)
+  | bad_coder(json.Error)
+  | no_such_stage(Wear, known: List<Wear>)
+  | output_is_input
 
 Refusal is Shown {
   fn text(self) -> LogLine {
     match self {
       :untrainable(wear, reason) => "at wear {wear}, {reason.message}"
+      :bad_coder(reason) => "the coder isn't valid: {reason}"
+      :no_such_stage(wear, known) => "the coder has no table for wear {wear}, only for {known}"
       :output_is_input => "--out is one of the inputs"
     }
   }
@@ -113,17 +140,55 @@ fn run_train(folder: Path, out: Path?, options: Train) {
   io.with_stdout(add => add(sections.join("\n")))
 }
 
+// Reads the coder for a command that turns `file` into `out`.
+fn load_coder(path: Path, file: Path?, out: Path?) -> Coder {
+  refuse_to_overwrite(out, [path])
+  if file is some(input) { refuse_to_overwrite(out, [input]) }
+  contents = io.read(path)
+  json.decode<Coder>(contents) catch reason { fail Refusal.bad_coder(reason) }
+}
+
+fn run_pack(options: Pack) {
+  (file, out) = (options.file?.path(), options.out?.path())
+  coder = load_coder(options.coder.path(), file, out)
+  table = coder.table_for(options.wear)
+    else fail Refusal.no_such_stage(options.wear, coder.stages.map(stage => stage.wear))
+
+  var input = io.reader_or_stdin(file), summary = transfer.Summary {}
+  io.save_or_print(out, add => summary = transfer.pack(edit input, table, coder.sizes, add))
+  if summary.cut_count > 0 {
+    Log.line("flashconf: {summary.cut_count} of {summary.page_count} pages dropped some detail")
+  }
+}
+
+fn run_unpack(options: Unpack) {
+  (file, out) = (options.file?.path(), options.out?.path())
+  coder = load_coder(options.coder.path(), file, out)
+  var input = io.reader_or_stdin(file)
+  io.save_or_print(
+    out,
+    add => transfer.unpack(edit input, coder.top_confidence(), coder.sizes, add),
+  )
+}
+
 fn run(command: Command) {
   match command {
     :simulate(folder, options) => run_simulate(folder.path(), options)
     :train(folder, options) => run_train(folder.path(), options.out?.path(), options)
+    :pack(options) => run_pack(options)
+    :unpack(options) => run_unpack(options)
   }
 }
 
 fn main() -> u8 {
   command = cli.read<Command>("flashconf") catch e { return cli.report(e) }
   run(command) catch e {
-    exit_code: u8 = if e is io.Error(_) | Refusal(:output_is_input) { 2 } else { 1 }
+    exit_code: u8 = if e is io.Error(_) | Refusal(:output_is_input | :no_such_stage(_, _)) {
+      2
+    } else {
+      1
+    }
+
     return io.report(exit_code, "flashconf: {e}")
   }
 

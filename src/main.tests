@@ -134,3 +134,61 @@ test "the report leaves out a size that has no room, unless it's the coder's" wi
     expect report.ends_with("   no limit        0.0      -        0/1\n")
   })
 }
+
+// Saves the hand-worked table as "coder", and two pages of its readings as "in".
+fn write_hand_coder(allowance: Int) {
+  write_hand_stage("7")
+  options = "--confidence-bits 1 --page-bytes 2 --allowance {allowance}"
+  expect run_command("train s -o coder {options}").exit_code == 0
+  write_file("in", hand_readings + hand_readings.reversed())
+}
+
+test "pack and unpack carry each cell's guess and confidence" with scenarios {
+  with_tool(() => {
+    write_hand_coder(7)
+    expect run_command("pack coder in --wear 7 -o packed") == CommandResult {}
+    expect read_file_bytes("packed")?.size == 14
+    expect run_command("unpack coder packed -o cells") == CommandResult {}
+    page: List<u8> = [3, 3, 3, 3, 1, 1, 1, 1, 0, 0, 0, 0, 2, 2, 2, 2]
+    expect read_file_bytes("cells") == page + page.reversed()
+    expect run_command("pack coder --wear 7", input: "") == CommandResult {}
+  })
+}
+
+test "with no room for detail, pack says so and every cell arrives doubtful" with scenarios {
+  with_tool(() => {
+    write_hand_coder(2)
+    expect run_command("pack coder in --wear 7 -o packed")
+      == CommandResult { stderr: "flashconf: 2 of 2 pages dropped some detail\n" }
+    expect read_file_bytes("packed") == [0xff, 0, 0, 0xff]
+    expect run_command("unpack coder packed -o cells") == CommandResult {}
+    expect read_file_bytes("cells") == List.filled_by(32, at => u8(Int(at < 8 or at >= 24)))
+  })
+}
+
+test "pack and unpack refuse bad input, and leave the output as it was" with scenarios {
+  with_tool(() => {
+    write_hand_coder(3)
+    write_file("out", "earlier")
+    expect run_command("pack coder in --wear 8 -o out")
+      == refusal(2, "the coder has no table for wear 8, only for [7]")
+    expect run_command("pack coder --wear 7 -o out", input: "a".repeat(17))
+      == refusal(1, "page 2 has only 1 of its 16 bytes")
+    expect run_command("unpack coder - -o out", input: "ab")
+      == refusal(1, "page 1 has only 2 of its 3 bytes")
+    expect run_command("unpack coder -o out", input: "ab\0abc")
+      == refusal(1, "page 2 is damaged: a layer runs past its allowance")
+    expect run_command("{each("pack --wear 7", "unpack")} coder in -o {each("in", "coder")}")
+      == refusal(2, "--out is one of the inputs")
+
+    write_file(
+      "coder",
+      (read_file("coder") else panic("it was saved")).replace("51,100", "100,100"),
+    )
+    expect run_command("pack coder in --wear 7 -o out") == refusal(
+      1,
+      "the coder isn't valid: \"stages[0].table\": the boundaries have to be strictly increasing",
+    )
+    expect read_file("out") == "earlier"
+  })
+}

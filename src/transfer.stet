@@ -1,0 +1,58 @@
+// Runs a coder over a stream of pages, holding only a few of them at a time.
+
+import io
+import ./coders { Sizes }
+import ./pages { Packer }
+import ./tables { Confidence, Table }
+
+// Pages are numbered from 1.
+pub type BadPage = short(page: Int, size: Int, expected: Int) | damaged(page: Int, pages.Damaged)
+
+pub BadPage is Shown {
+  fn text(self) -> LogLine {
+    match self {
+      :short(page, size, expected) => "page {page} has only {size} of its {expected} bytes"
+      :damaged(page, damage) => "page {page} is damaged: {damage.message}"
+    }
+  }
+}
+
+pub data Summary { page_count: Size = 0, cut_count: Size = 0 }
+
+pub fn pack(
+  edit input: io.Reader,
+  table: Table,
+  sizes: Sizes,
+  add: fn([u8]) fails io.Error,
+) -> Summary {
+  var summary = Summary {}, packer = Packer(), packed = List.filled(sizes.allowance, u8(0))
+  while has_page(edit input, sizes.cell_count(), summary.page_count + 1) {
+    is_whole = packer.pack(table, input.buffered()[..sizes.cell_count()], edit packed)
+    add(packed)
+    input.skip(sizes.cell_count())
+    summary.page_count += 1
+    summary.cut_count += Int(not is_whole)
+  }
+
+  summary
+}
+
+pub fn unpack(edit input: io.Reader, top: Confidence, sizes: Sizes, add: fn([u8]) fails io.Error) {
+  var page = 1, cells = List.filled(sizes.cell_count(), u8(0))
+  while has_page(edit input, sizes.allowance, page) {
+    pages.unpack(input.buffered()[..sizes.allowance], top, edit cells) catch damage {
+      fail BadPage.damaged(page, damage)
+    }
+
+    add(cells)
+    input.skip(sizes.allowance)
+    page += 1
+  }
+}
+
+// Buffers the next page, or returns false if the input ends just before it.
+fn has_page(edit input: io.Reader, page_size: Size, page: Int) -> Bool {
+  size = input.fill(page_size)
+  if 0 < size < page_size { fail BadPage.short(page, size, page_size) }
+  size > 0
+}
