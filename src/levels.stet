@@ -9,13 +9,22 @@ import ./tables { Bit, Certainty }
 // A run of neighboring readings that are treated as equally doubtful.
 data Pool { start: Size, tally: Tally }
 
-// Returns the distance at which each level starts. The first is 0.
+// Whether these are the starts of runs that cover `0..size`, with none of them empty.
+pub spec fn are_starts(starts: [Size], size: Int) -> Bool {
+  starts.size > 0
+    and starts[0] == 0
+    and (every start in starts { start < size })
+    and (every i in 1..starts.size { starts[i - 1] < starts[i] })
+}
+
+// Returns the distance at which each level starts.
 pub fn choose_starts(side: [Tally], guess: Bit, level_count: Size) -> List<Size> {
   require 1 <= level_count <= side.size
+  claim result.size == level_count and are_starts(result, side.size)
 
   pools = pool_readings(side, guess)
   if pools.size < level_count {
-    return with_spare_starts(pools.map(pool => pool.start), level_count)
+    return with_spare_starts(pools.map(pool => pool.start), level_count, side.size)
   }
 
   best_groups(pools.map(pool => pool.tally), level_count).map(first => pools[first].start)
@@ -25,6 +34,8 @@ pub fn choose_starts(side: [Tally], guess: Bit, level_count: Size) -> List<Size>
 // pool-adjacent-violators algorithm). Without this, a few stuck cells at the end of the scale could
 // get the top level to themselves, and would be the least reliable cells with the most confidence.
 fn pool_readings(side: [Tally], guess: Bit) -> List<Pool> {
+  claim if side.size > 0 { are_starts(result.map(pool => pool.start), side.size) }
+
   var pools = List<Pool>()
   for distance, tally in side {
     var outer = Pool { start: distance, tally }
@@ -48,6 +59,7 @@ fn is_more_doubtful(a: Tally, b: Tally, guess: Bit) -> Bool {
 // returns the position at which each run starts.
 fn best_groups(tallies: [Tally], group_count: Size) -> List<Size> {
   require 1 <= group_count <= tallies.size
+  claim result.size == group_count and are_starts(result, tallies.size)
 
   // least[cuts][start] is the fewest unknown bits for tallies[start..], with that many cuts in it.
   var least = List<List<F64>>()
@@ -70,6 +82,7 @@ fn best_groups(tallies: [Tally], group_count: Size) -> List<Size> {
 // fewer doubtful cells to send.
 fn best_cut(tallies: [Tally], start: Size, least_after: [F64]) -> (Size, F64) {
   require start + 1 < least_after.size <= tallies.size
+  claim start < result.0 < least_after.size
 
   var run = Tally {}, best = start + 1, least = F64.infinity()
   for cut in start + 1..least_after.size {
@@ -83,7 +96,10 @@ fn best_cut(tallies: [Tally], start: Size, least_after: [F64]) -> (Size, F64) {
 
 // Once every pool has a level, more levels add nothing. They go on the free readings nearest the
 // boundary, where cells are rarest and so cheapest to send.
-fn with_spare_starts(take starts: List<Size>, level_count: Size) -> List<Size> {
+fn with_spare_starts(take starts: List<Size>, level_count: Size, size: Size) -> List<Size> {
+  proved require are_starts(starts, size) and starts.size <= level_count <= size
+  claim result.size == level_count and are_starts(result, size)
+
   var distance: Size = 0
   while starts.size < level_count {
     if starts.get(distance) != distance { starts.insert(distance, distance) }
@@ -96,6 +112,9 @@ fn with_spare_starts(take starts: List<Size>, level_count: Size) -> List<Size> {
 // Returns the certainty of each level. A reading's wrong guesses are taken at its pool's rate, and
 // half a cell is added to each count, so that a level with no wrong guess isn't infinitely certain.
 pub fn certainties(side: [Tally], guess: Bit, starts: [Size]) -> List<Certainty> {
+  claim result.size == starts.size
+  claim every level in 1..result.size { result[level - 1] <= result[level] }
+
   rates = wrong_rates(side, guess)
   var found = List<Certainty>(), certainty: Certainty = 0
   for level, start in starts {

@@ -31,10 +31,19 @@ pub fn train(tallies: Histogram, bits: ConfidenceBits) -> Table fails Untrainabl
 
 // Turns each side's distances into readings. Both sides start at `middle`, which appears once.
 fn boundaries_around(middle: Boundary, below: [Size], above: [Size]) -> List<Boundary> {
-  var boundaries = List<Boundary>()
-  for level in reverse 1..below.size { boundaries.push(middle - below[level]) }
-  for distance in above { boundaries.push(middle + distance) }
-  boundaries
+  proved require levels.are_starts(below, middle), levels.are_starts(above, reading_count - middle)
+  claim result.size == below.size + above.size - 1 and tables.is_strictly_increasing(result)
+
+  count_below = below.size - 1
+  List.filled_by(count_below + above.size, i => {
+    Boundary(
+      if i < count_below {
+        middle - below[count_below - i]
+      } else {
+        middle + above[i - count_below]
+      }
+    )
+  })
 }
 
 // Returns the guess that's wrong about the fewest cells, or none if it's no better than ignoring
