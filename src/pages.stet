@@ -34,6 +34,9 @@ pub fn full_size(cell_count: Size) -> Size {
   (cell_count + 3 * (2 * field_bits + cell_count + 1)).ceil_div(8)
 }
 
+// The guess that a packed page holds for a cell.
+spec fn has_one_for(packed: [u8], cell: Int) -> Bool { has_bit(packed[cell / 8], cell % 8) }
+
 // Scratch space that's reused from page to page.
 pub type Packer { positions: List<u32>, layers: List<u8> }
 
@@ -42,6 +45,9 @@ pub fn Packer.new() -> Packer { Packer { positions: [], layers: [] } }
 // Fills `packed`, whose size is the allowance. Returns false if some detail was dropped.
 pub fn Packer.pack(edit self, table: Table, readings: [u8], edit packed: [u8]) -> Bool {
   require readings.size % 8 == 0, readings.size <= max_cells, readings.size / 8 <= packed.size
+  claim every cell in 0..readings.size {
+    has_one_for(packed, cell) == (table.guess(readings[cell]) == 1)
+  }
 
   guess_bytes = readings.size / 8
   pack_guesses(table, readings, edit packed[..guess_bytes])
@@ -50,19 +56,52 @@ pub fn Packer.pack(edit self, table: Table, readings: [u8], edit packed: [u8]) -
 
 simd fn pack_guesses(table: Table, readings: [u8], edit guesses: [u8]) {
   require readings.size == 8 * guesses.size
+  claim every cell in 0..readings.size {
+    has_one_for(guesses, cell) == (table.guess(readings[cell]) == 1)
+  }
 
   boundary = u8(table.guess_boundary())
   flip = if table.low_bit == 1 { u64.max_value() } else { 0 }
   for word in 0..guesses.size / 8 {
+    invariant every cell in 0..64 * word {
+      has_one_for(guesses, cell) == (table.guess(readings[cell]) == 1)
+    }
+
     block = readings[64 * word..64 * word + 64]
-    guesses.store_le64(8 * word, masks.bitmask_x64(k => block[k] >= boundary) ^ flip)
+    bits = masks.bitmask_x64(k => block[k] >= boundary) ^ flip
+    prove every k in 0..64 {
+      has_bit(bits, k) == (table.guess(readings[64 * word + k]) == 1)
+    }
+
+    store_guesses(edit guesses, word, bits)
   }
 
   for at in guesses.size / 8 * 8..guesses.size {
-    var byte = u8(0)
-    for k in 0..8 { byte |= u8(table.guess(readings[8 * at + k])) << k }
-    guesses[at] = byte
+    invariant every cell in 0..8 * at {
+      has_one_for(guesses, cell) == (table.guess(readings[cell]) == 1)
+    }
+
+    guesses[at] = guess_byte(table, readings[8 * at..8 * at + 8])
   }
+}
+
+inline fn store_guesses(edit guesses: [u8], word: Size, bits: u64) {
+  require 8 * word + 8 <= guesses.size
+  claim guesses[..8 * word] == (old guesses)[..8 * word]
+  claim every cell in 64 * word..64 * word + 64 {
+    has_one_for(guesses, cell) == has_bit(bits, cell - 64 * word)
+  }
+
+  guesses.store_le64(8 * word, bits)
+}
+
+fn guess_byte(table: Table, readings: [u8]) -> u8 {
+  require readings.size == 8
+  claim every k in 0..8 { has_bit(result, k) == (table.guess(readings[k]) == 1) }
+
+  var byte = u8(0)
+  for k in 0..8 { byte |= u8(table.guess(readings[k])) << k }
+  byte
 }
 
 fn Packer.pack_layers(edit self, table: Table, readings: [u8], edit room: [u8]) -> Bool {
@@ -233,6 +272,9 @@ pub table Damaged | message: Literal {
 // Fills `cells` with a byte for each cell. `top` is the top confidence of the page's table.
 pub fn unpack(packed: [u8], top: Confidence, edit cells: [u8]) fails Damaged {
   require cells.size % 8 == 0, cells.size <= max_cells, cells.size / 8 <= packed.size
+  claim if succeeds {
+    every cell in 0..cells.size { (cells[cell] % 2 == 1) == has_one_for(packed, cell) }
+  }
 
   guess_bytes = cells.size / 8
   unpack_layers(packed[guess_bytes..], top, edit cells)
@@ -342,14 +384,32 @@ simd fn lower_to(limit: u8, edit cells: [u8]) {
 
 simd fn add_guesses(guesses: [u8], edit cells: [u8]) {
   require cells.size == 8 * guesses.size
+  claim every cell in 0..cells.size { (cells[cell] % 2 == 1) == has_one_for(guesses, cell) }
 
   for word in 0..guesses.size / 4 {
+    invariant every cell in 0..32 * word { (cells[cell] % 2 == 1) == has_one_for(guesses, cell) }
+
     bits = guesses.load_le32(4 * word)
-    edit block = cells[32 * word..32 * word + 32]
-    for k in 0..32 {
-      block[k] |= if (bits >> k) & 1 == 1 { u8(1) } else { 0 }
-    }
+    prove every k in 0..32 { has_bit(bits, k) == has_one_for(guesses, 32 * word + k) }
+    add_block(bits, edit cells[32 * word..32 * word + 32])
   }
 
-  for at in guesses.size / 4 * 32..cells.size { cells[at] |= (guesses[at / 8] >> (at % 8)) & 1 }
+  for at in guesses.size / 4 * 32..cells.size {
+    invariant every cell in 0..at { (cells[cell] % 2 == 1) == has_one_for(guesses, cell) }
+
+    cells[at] = with_guess(cells[at], (guesses[at / 8] >> (at % 8)) & 1 == 1)
+  }
+}
+
+inline fn add_block(bits: u32, edit block: [u8]) {
+  require block.size == 32
+  claim every k in 0..32 { (block[k] % 2 == 1) == has_bit(bits, k) }
+
+  for k in 0..32 { block[k] = with_guess(block[k], (bits >> k) & 1 == 1) }
+}
+
+inline fn with_guess(cell: u8, is_one: Bool) -> u8 {
+  claim (result % 2 == 1) == is_one
+
+  if is_one { cell | 1 } else { cell & 0xfe }
 }
