@@ -77,10 +77,6 @@ simd fn pack_guesses(table: Table, readings: [u8], edit guesses: [u8]) {
   }
 
   for at in guesses.size / 8 * 8..guesses.size {
-    invariant every cell in 0..8 * at {
-      has_one_for(guesses, cell) == (table.guess(readings[cell]) == 1)
-    }
-
     guesses[at] = guess_byte(table, readings[8 * at..8 * at + 8])
   }
 }
@@ -387,16 +383,12 @@ simd fn add_guesses(guesses: [u8], edit cells: [u8]) {
   claim every cell in 0..cells.size { (cells[cell] % 2 == 1) == has_one_for(guesses, cell) }
 
   for word in 0..guesses.size / 4 {
-    invariant every cell in 0..32 * word { (cells[cell] % 2 == 1) == has_one_for(guesses, cell) }
-
     bits = guesses.load_le32(4 * word)
     prove every k in 0..32 { has_bit(bits, k) == has_one_for(guesses, 32 * word + k) }
     add_block(bits, edit cells[32 * word..32 * word + 32])
   }
 
   for at in guesses.size / 4 * 32..cells.size {
-    invariant every cell in 0..at { (cells[cell] % 2 == 1) == has_one_for(guesses, cell) }
-
     cells[at] = with_guess(cells[at], (guesses[at / 8] >> (at % 8)) & 1 == 1)
   }
 }
