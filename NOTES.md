@@ -16,3 +16,22 @@
 5. No other boundaries around the best guess would keep more evidence about the written bits, as
    long as a higher confidence has to mean fewer wrong guesses.
 6. The loss that's reported is the loss of pages that were really packed and unpacked.
+
+## Other rules that a user would notice
+- The best-guess boundary is the one with the fewest wrong guesses, and is the same at every size.
+  The samples decide whether low readings mean 1 or 0. Of boundaries that tie, the middle one wins.
+- Training refuses a stage whose readings say nothing about its bits, or whose best-guess boundary
+  leaves a side fewer readings than levels. If only the other size lacks room, the report omits it.
+- Stuck cells far from the boundary get no level of their own, and lower the top level's certainty.
+- A reading that's in no sample goes with its more doubtful neighbor. Levels that would add nothing
+  go next to the best-guess boundary.
+- The loss is measured on the training samples, so it's optimistic if they hold few wrong guesses.
+  A blurred page's confidence depends on neighboring cells, so on tiny samples it can be negative.
+- Samples needn't fill their last page, which gets its share of the allowance. But `pack` and
+  `unpack` refuse a partial page. `--out` is then left as it was, though standard output may already
+  have the earlier pages.
+- `pack` needs a stage that was trained, and doesn't interpolate. A packed page doesn't record its
+  stage, and has no checksum, so `unpack` only notices damage that breaks the format.
+- `pack` says on standard error how many pages dropped detail, and still exits with 0.
+- A page has at most 2^30 cells, and an allowance is at most the size of the page's fine readings.
+- `simulate` never replaces a file, and `--out` can't be one of the inputs.
