@@ -36,7 +36,10 @@ test "the format, worked by hand" {
 // Follows the format one bit at a time.
 fn plain_layer(confidences: [Confidence], confidence: Confidence, scale: Int) -> List<Int> {
   is_listed = confidences.chunks(1 << scale).map(group => group.has(confidence))
-  gaps = is_listed.split_where(it_is => it_is).map(run => run.size)
+  plain_codes(is_listed.split_where(it_is => it_is).map(run => run.size), scale)
+}
+
+fn plain_codes(gaps: [Size], scale: Int) -> List<Int> {
   var width = 0, bits = List<Int>()
   while (2 << width) * gaps.size <= gaps.sum() { width += 1 }
   for k in 0..5 { bits.push(((scale + 1) >> k) & 1) }
@@ -83,9 +86,11 @@ data Scene {
   burst: (u8, u8),                 // Doubtful cells in a row make the other gaps long codes.
 }
 
-fn Scene.table(self) -> Table {
-  var rng = random.new(@seed)
-  count = if @has_two_bits { 7 } else { 3 }
+fn Scene.table(self) -> Table { random_table(@seed, @has_two_bits) }
+
+fn random_table(seed: u32, has_two_bits: Bool) -> Table {
+  var rng = random.new(seed)
+  count = if has_two_bits { 7 } else { 3 }
   boundaries = rng.sample(List.filled_by(255, i => tables.Boundary(i + 1)), count).sorted()
   Table(rng.below(2), boundaries, List.filled(count + 1, 0))
 }
@@ -221,4 +226,110 @@ test "a damaged page is refused" {
 
   widest = sent("10000 11111" + "0".repeat(40) + "1".repeat(32))
   expect unpacked(hand_guesses + widest, 1, 16) fails :past_the_end
+}
+
+// Returns a number below 2^bits, with each count of digits as likely as any other.
+fn any_magnitude(edit rng: random.Rng, bits: Int) -> Size { rng.below(1 << rng.below(bits + 1)) }
+
+// Returns a page of confident cells, with a few doubtful ones and up to three bursts of any length.
+fn bursty_page(edit rng: random.Rng, table: Table, cell_count: Size) -> List<u8> {
+  (first, end) = table.doubtful_range(table.top_confidence() - 1)
+  var readings = List.filled_by(cell_count, _ => u8(255 * rng.below(2)))
+  for _ in 0..any_magnitude(edit rng, 10) {
+    readings[rng.below(cell_count)] = u8(first + rng.below(end - first))
+  }
+
+  for _ in 0..rng.below(4) {
+    start = rng.below(cell_count)
+    for edit reading in readings[start..min(start + any_magnitude(edit rng, 14), cell_count)] {
+      reading = u8(first + rng.below(end - first))
+    }
+  }
+
+  readings
+}
+
+// Checks a page against both plain versions, and then against the rules themselves.
+fn expect_safe_transfer(table: Table, readings: [u8], allowance: Size) {
+  var page = List.filled(allowance, u8(0xff)), packer = Packer()
+  is_whole = packer.pack(table, readings, edit page)
+  (bits, has_all_detail) = plain_bits(table, readings, allowance)
+  expect page == bytes_of(bits, allowance) and is_whole == has_all_detail
+
+  cells = unpacked(page, table.top_confidence(), readings.size)
+  expect cells == plain_unpacked(page, table.top_confidence(), readings.size)
+  exact = readings.map(reading => cell_byte(table.guess(reading), table.confidence(reading)))
+  expect every at in 0..cells.size { cells[at] % 2 == exact[at] % 2 and cells[at] <= exact[at] }
+  if is_whole { expect cells == exact }
+}
+
+test "a page of the ordinary size, with bursts of doubtful cells" (seed: u32, has_two_bits: Bool) {
+  set_time_limit(120s)
+  var rng = random.stream(seed, 1)
+  table = random_table(seed, has_two_bits)
+
+  // Half of the pages end partway through a word and a group.
+  page_bytes = 4096 + rng.below(2) * rng.below(64)
+  readings = bursty_page(edit rng, table, 8 * page_bytes)
+  expect_safe_transfer(table, readings, page_bytes + any_magnitude(edit rng, 13))
+}
+
+test "a burst on an ordinary page is blurred at every scale, as the room shrinks" {
+  set_time_limit(120s)
+  readings = List.filled_by(32_768, at => u8(if 9000 <= at < 25_384 { 105 } else { 0 }))
+  confidences = readings.map(reading => one_bit.confidence(reading))
+  scale = each(0..=13)
+  allowance = 4096 + plain_layer(confidences, 0, scale).size.ceil_div(8)
+  expect packed(one_bit, readings, allowance)[4096] % 32 == scale + 1
+  expect_safe_transfer(one_bit, readings, allowance)
+}
+
+// Returns the gaps of a layer that lists these cells, which are in order.
+fn plain_gaps(cells: [Size], cell_count: Size, scale: Int) -> List<Size> {
+  var groups = cells.map(cell => cell / (1 << scale))
+  groups.dedup()
+  groups.push(cell_count.ceil_div(1 << scale))
+  List.filled_by(groups.size, i => if i == 0 { groups[0] } else { groups[i] - groups[i - 1] - 1 })
+}
+
+// Fits, writes and reads one layer. That takes no readings, so the page can be of any size.
+fn expect_plain_layer(cells: [Size], cell_count: Size, room_bits: Int) -> Layer? {
+  var positions = cells.map(cell => u32(cell)) + [u32(cell_count)]
+  fitted = fit_layer(edit positions, room_bits)
+  by_scale = List.filled_by(31, scale => plain_codes(plain_gaps(cells, cell_count, scale), scale))
+  expect fitted?.scale == by_scale.find_where(bits => bits.size <= room_bits)
+
+  layer = try fitted
+  bits = by_scale[layer.scale]
+  var bytes = List.filled(bits.size / 8 + 8, u8(0)), visited = List<Size>()
+  expect write_layer(layer, positions, Writer {}, edit bytes).bit_count() == bits.size
+  expect bytes == bytes_of(bits, bytes.size)
+
+  group_count = cell_count.ceil_div(1 << layer.scale)
+  sent_bytes = bytes[..bits.size.ceil_div(8)]
+  end = read_gaps(sent_bytes, 10, layer.width, group_count, group => visited.push(group))
+  expect end == bits.size
+  expect visited == Set.of(cells.map(cell => Size(cell >> layer.scale))).keys()
+  layer
+}
+
+test "a layer of every width, and of every scale" {
+  power = each(0..=30)
+  expect expect_plain_layer([], 1 << power, 1000)?.width == power
+
+  // Each step in scale saves one bit of the only gap's code. The last needs 12 and none is shorter.
+  expect expect_plain_layer([], max_cells, 42 - power)?.scale == power
+}
+
+test "a layer of any page matches a plain version" (seed: u32) {
+  var rng = random.new(seed), listed = Set<Size>()
+  cell_count = 1 + any_magnitude(edit rng, 30)
+
+  // A burst makes the width small, so that the other gaps begin with many zeros.
+  for _ in 0..rng.below(5) {
+    start = rng.below(cell_count)
+    for cell in start..min(start + 1 + any_magnitude(edit rng, 8), cell_count) { listed.add(cell) }
+  }
+
+  _ = expect_plain_layer(listed.keys().sorted(), cell_count, 10 + any_magnitude(edit rng, 14))
 }
