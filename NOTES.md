@@ -7,6 +7,10 @@
 - **What is a "size"?** It could be the bits of confidence or the allowance, so the report varies both.
 - **Should the allowance move the boundaries?** The spec chooses boundaries and then packs, so here
   it doesn't. Under a tight allowance, boundaries chosen for that allowance could lose less.
+- **What if the samples support fewer levels than a table has?** Boundaries have to increase strictly,
+  so the table still gets them all. If no reading is left at which a cut keeps the wrong guesses in
+  order, as with stuck cells, a spare level may have a smaller share of them than the level outside
+  it. Their certainties are still in order. Refusing to train would be the other choice.
 
 ## Rules that must always hold
 1. Every cell's best-guess bit arrives exactly, however small the allowance.
@@ -24,7 +28,8 @@
   leaves a side fewer readings than levels. If only the other size lacks room, the report omits it.
 - Stuck cells far from the boundary get no level of their own, and lower the top level's certainty.
 - A reading that's in no sample goes with its more doubtful neighbor. Levels that would add nothing
-  go next to the best-guess boundary.
+  go on the readings nearest the best-guess boundary that keep the wrong guesses in order, short of
+  the last cell. If there are too few of those, the rest go next to that boundary.
 - The loss is measured on the training samples, so it's optimistic if they hold few wrong guesses.
   A blurred page's confidence depends on neighboring cells, so on tiny samples it can be negative.
 - Samples needn't fill their last page, which gets its share of the allowance. But `pack` and

@@ -24,7 +24,8 @@ pub fn choose_starts(side: [Tally], guess: Bit, level_count: Size) -> List<Size>
 
   pools = pool_readings(side, guess)
   if pools.size < level_count {
-    return with_spare_starts(pools.map(pool => pool.start), level_count, side.size)
+    starts = split_evenly(side, guess, pools, level_count - pools.size)
+    return with_spare_starts(starts, level_count, side.size)
   }
 
   best_groups(pools.map(pool => pool.tally), level_count).map(first => pools[first].start)
@@ -94,8 +95,35 @@ fn best_cut(tallies: [Tally], start: Size, least_after: [F64]) -> (Size, F64) {
   (best, least)
 }
 
-// Once every pool has a level, more levels add nothing. They go on the free readings nearest the
-// boundary, where cells are rarest and so cheapest to send.
+// Once every pool has a level, more levels add nothing. This returns the pools' starts, and at most
+// `spare` more that cut a pool evenly. Any other cut would leave more of the pool's wrong guesses
+// outside it, with the higher confidence. The nearest to the boundary come first, since cells are
+// rarest there and so cheapest to send. For the same reason, none is past the last cell.
+fn split_evenly(side: [Tally], guess: Bit, pools: [Pool], spare: Size) -> List<Size> {
+  proved require are_starts(pools.map(pool => pool.start), side.size)
+  claim result.size <= pools.size + spare and are_starts(result, side.size)
+
+  var starts: List<Size> = [0], pool: Size = 0, inner = side[0]
+  for distance in 1..side.size {
+    invariant are_starts(starts, distance) and starts.size <= pool + 1 + spare
+
+    if pools.get(pool + 1)?.start == distance {
+      starts.push(distance)
+      (pool, inner) = (pool + 1, Tally {})
+    } else if starts.size <= pool + spare
+        and not is_more_doubtful(pools[pool].tally, inner, guess)
+        and evidence.total(side[distance..]).cells() > 0 {
+      starts.push(distance)
+    }
+
+    inner = inner.plus(side[distance])
+  }
+
+  starts
+}
+
+// A table needs all of its boundaries, so any that still have no place go on the free readings
+// nearest the boundary.
 fn with_spare_starts(take starts: List<Size>, level_count: Size, size: Size) -> List<Size> {
   proved require are_starts(starts, size) and starts.size <= level_count <= size
   claim result.size == level_count and are_starts(result, size)

@@ -1,3 +1,5 @@
+import random
+
 // Makes a side whose guess is 0, from the right and wrong guesses at each reading.
 fn side_of(counts: [(Size, Size)]) -> List<Tally> {
   counts.map(((right, wrong)) => Tally { zeros: right, ones: wrong })
@@ -105,4 +107,85 @@ test "no other levels keep more evidence" (
 
   mirrored = side.map(tally => Tally { zeros: tally.ones, ones: tally.zeros })
   expect choose_starts(mirrored, 1, level_count) == starts
+}
+
+// Generated lists are short and uniform, so a test draws one of these and makes a side from it.
+data Shape {
+  seed: u32,
+  size: Int where 4 <= it <= 48,
+  cell_bits: Int where 1 <= it <= 16,  // A reading has fewer than 2^cell_bits cells.
+  decay: Int where 0 <= it <= 8,       // The wrong guesses halve this often in eight readings.
+  has_gaps: Bool,
+  stuck_cells: u8?,
+}
+
+fn Shape.side(self) -> List<Tally> {
+  var rng = random.new(@seed)
+  var side = List.filled_by(@size, distance => {
+    if @has_gaps and rng.below(3) == 0 { return Tally {} }
+    Tally {
+      zeros: rng.below(1 << @cell_bits),
+      ones: rng.below(1 << @cell_bits) >> (distance * @decay / 8),
+    }
+  })
+
+  side[@size - 1].ones += @stuck_cells else 0
+  side
+}
+
+// Tries every way to make at most `level_count` levels, none wrong more often than `inner`.
+fn least_outside(inner: Tally, side: [Tally], level_count: Size) -> F64 {
+  if side.is_empty() { return 0.0 }
+  var least = F64.infinity(), level = Tally {}
+  for at, tally in side {
+    level = level.plus(tally)
+    if level_count == 1 and at + 1 < side.size { continue }
+    if not has_fewer_wrong_outward([inner, level]) { continue }
+    rest =
+      least_outside(if level.cells() > 0 { level } else { inner }, side[at + 1..], level_count - 1)
+    least = min(least, plain_unknown_bits([level]) + rest)
+  }
+
+  least
+}
+
+// Whether a cut here has cells outside it, and is in order however far its two levels reach.
+fn is_safe_cut(side: [Tally], cut: Size) -> Bool {
+  inner = List.filled_by(cut, start => evidence.total(side[start..cut]))
+  outer = List.filled_by(side.size - cut, last => evidence.total(side[cut..cut + last + 1]))
+  evidence.total(side[cut..]).cells() > 0
+    and inner.all(a => outer.all(b => has_fewer_wrong_outward([a, b])))
+}
+
+fn expect_best_levels(side: [Tally], level_count: LevelCount) {
+  starts = choose_starts(side, 0, level_count)
+  levels = groups_of(side, starts)
+  least = least_outside(Tally {}, side, level_count)
+  if has_fewer_wrong_outward(levels) {
+    expect (plain_unknown_bits(levels) - least).abs() <= 1e-6
+    return
+  }
+
+  // A table needs all of its boundaries, even if the samples have too few places for them.
+  expect (every cut in 1..side.size { starts.has(cut) or not is_safe_cut(side, cut) })
+  expect plain_unknown_bits(levels) <= least + 1e-6
+}
+
+test "the levels have fewer wrong guesses outward, and keep just what the best such levels do" (
+  shape: Shape,
+  level_count: LevelCount,
+) {
+  set_time_limit(120s)
+  expect_best_levels(shape.side(), level_count)
+}
+
+test "spare levels keep the wrong guesses in order, if they can" {
+  // This is how one side of `simulate --wear 300` begins. A level at 1 would be worse than at 0.
+  side = side_of([(6, 1), (12, 3), (17, 2), (30, 0), (50, 0), (9000, 0)])
+  expect choose_starts(side, 0, 4) == [0, 2, 3, 4]
+}
+
+test "spare levels don't leave the top one empty, which would make every cell doubtful" {
+  side = side_of([(60, 40), (9000, 0), (9000, 0), (50, 50), (0, 0), (0, 0)])
+  expect choose_starts(side, 0, 3) == [0, 1, 2]
 }
