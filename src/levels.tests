@@ -189,3 +189,48 @@ test "spare levels don't leave the top one empty, which would make every cell do
   side = side_of([(60, 40), (9000, 0), (9000, 0), (50, 50), (0, 0), (0, 0)])
   expect choose_starts(side, 0, 3) == [0, 1, 2]
 }
+
+// The falling share of wrong guesses that best fits the samples, by the textbook's min-max formula.
+fn fitted_rate(side: [Tally], distance: Size) -> F64 {
+  var least = 1.0
+  for start in 0..=distance {
+    var most = 0.0, run = evidence.total(side[start..distance])
+    for tally in side[distance..] {
+      run = run.plus(tally)
+      most = max(most, F64(run.ones) / F64(run.cells()))
+    }
+
+    least = min(least, most)
+  }
+
+  least
+}
+
+test "log odds follow the samples' counts" (shape: Shape, level_count: LevelCount) {
+  side = shape.side()
+  starts = choose_starts(side, 0, level_count)
+  (found, levels) = (certainties(side, 0, starts), groups_of(side, starts))
+  is_in_order = has_fewer_wrong_outward(levels)
+
+  var expected = 0.0
+  for at, level in levels {
+    var wrong = 0.0
+    for distance in starts[at]..(starts.get(at + 1) else side.size) {
+      cells = side[distance].cells()
+      if cells > 0 { wrong += F64(cells) * fitted_rate(side, distance) }
+    }
+
+    odds = (F64(level.cells()) - wrong + 0.5) / (wrong + 0.5)
+    expected = max(expected, (100.0 * odds.ln()).floor())
+    expect F64(found[at]) == expected
+
+    // A level that's in order is judged by its own cells, and never gets better odds than theirs.
+    if is_in_order { expect (wrong - F64(level.ones)).abs() <= 1e-6 }
+    if is_in_order and found[at] > 0 {
+      expect (F64(found[at]) / 100.0).exp() * F64(level.ones) <= F64(level.zeros)
+    }
+  }
+
+  mirrored = side.map(tally => Tally { zeros: tally.ones, ones: tally.zeros })
+  expect certainties(mirrored, 1, starts) == found
+}

@@ -1,7 +1,10 @@
 #!/usr/bin/env python3
 # Checks the rules from outside, on a million cells at each stage: what `unpack` delivers is compared
-# with the saved tables, and its loss is worked out again and compared with the report.
+# with the saved tables, and its loss is worked out again and compared with the report. The tables
+# are compared with the samples' counts, and with a search for the best levels.
 import bisect
+import functools
+import itertools
 import json
 import math
 import os
@@ -33,11 +36,66 @@ def band_and_cell(table, reading):
     return band, 1 - table["low_bit"] + 2 * (band - half)
 
 
+# A level is a pair: how many of its guesses are right, and how many are wrong.
+def level_bits(level):
+    return sum(count * math.log2(sum(level) / count) for count in level if count)
+
+
+def is_in_order(inner, outer):
+    return outer[1] * inner[0] <= inner[1] * outer[0]
+
+
+# `side` has such a pair for each reading, from the best-guess boundary outward.
+def check_side(side, starts, certainties):
+    sums = list(itertools.accumulate(side, lambda a, b: (a[0] + b[0], a[1] + b[1]), initial=(0, 0)))
+
+    def level(start, end):
+        return sums[end][0] - sums[start][0], sums[end][1] - sums[start][1]
+
+    # The fewest unknown bits from `start` on, in at most `count` levels that are in order.
+    @functools.cache
+    def least(inner, start, count):
+        if sums[start] == sums[-1]:
+            return 0
+        ends = range(start + 1, len(side) + 1) if count > 1 else [len(side)]
+        choices = [(level(start, end), end) for end in ends if sum(side[end - 1]) or count == 1]
+        return min(
+            (level_bits(outer) + least(outer, end, count - 1)
+             for outer, end in choices if is_in_order(inner, outer)),
+            default=math.inf,
+        )
+
+    levels = [level(start, end) for start, end in zip(starts, starts[1:] + [len(side)])]
+    assert all(is_in_order(*pair) for pair in itertools.combinations(levels, 2)), levels
+    assert abs(sum(map(level_bits, levels)) - least((0, 0), 0, len(levels))) <= 1e-6, levels
+
+    log_odds = [math.floor(100 * math.log((right + 0.5) / (wrong + 0.5))) for right, wrong in levels]
+    assert certainties == list(itertools.accumulate(log_odds, max, initial=0))[1:], levels
+
+
+def check_table(table, readings, written):
+    counts, low_bit = Counter(zip(readings, written)), table["low_bit"]
+    boundaries, certainties = table["boundaries"], table["certainties"]
+    half = len(certainties) // 2
+    middle = boundaries[half - 1]
+    check_side(
+        [(counts[at, low_bit], counts[at, 1 - low_bit]) for at in reversed(range(middle))],
+        [middle - boundary for boundary in reversed(boundaries[:half])],
+        certainties[:half][::-1],
+    )
+    check_side(
+        [(counts[at, 1 - low_bit], counts[at, low_bit]) for at in range(middle, 256)],
+        [boundary - middle for boundary in boundaries[half - 1 :]],
+        certainties[half:],
+    )
+
+
 def check_stage(stage, allowance, reported_loss):
     wear, table = stage["wear"], stage["table"]
     assert table["boundaries"] == sorted(set(table["boundaries"]))
     readings = Path(f"samples/{wear}.readings").read_bytes()
     written = [byte >> k & 1 for byte in Path(f"samples/{wear}.bits").read_bytes() for k in range(8)]
+    check_table(table, readings, written)
 
     packed = run("pack", "coder.json", "--wear", wear, stdin=readings)
     assert len(packed) == PAGE_COUNT * allowance
