@@ -29,5 +29,13 @@ pub Coder is Json { is_saved = true }
 pub fn Coder.top_confidence(self) -> Confidence { @stages[0].table.top_confidence() }
 
 pub fn Coder.table_for(self, wear: Wear) -> Table? {
+  claim (result is none) == @stages.all(stage => stage.wear != wear)
+  claim if result is some(table) {
+    @stages.any(stage => stage.wear == wear and stage.table == table)
+  }
+
+  // A page doesn't record its stage, so `unpack` has to expect the same layers from every table.
+  claim if result is some(table) { table.top_confidence() == @top_confidence() }
+
   @stages.first_where(stage => stage.wear == wear)?.table
 }

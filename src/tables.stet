@@ -59,7 +59,12 @@ pub fn Table.top_confidence(self) -> Confidence {
 
 pub fn Table.guess_boundary(self) -> Boundary { @boundaries[@top_confidence()] }
 
+// The band that a reading is in. The claims that use it say what the diagram at the top does.
+spec fn Table.band(self, reading: u8) -> Int { @boundaries.count(boundary => boundary <= reading) }
+
 pub fn Table.guess(self, reading: u8) -> Bit {
+  claim (result == @low_bit) == (@band(reading) <= @boundaries.size / 2)
+
   if reading < @guess_boundary() { @low_bit } else { 1 - @low_bit }
 }
 
@@ -72,6 +77,10 @@ pub fn Table.doubtful_range(self, confidence: Confidence) -> (Boundary, Boundary
 }
 
 pub fn Table.confidence(self, reading: u8) -> Confidence {
+  claim result <= @top_confidence()
+  claim @band(reading) == @boundaries.size / 2 - result
+    or @band(reading) == @boundaries.size / 2 + 1 + result
+
   for confidence in 0..@top_confidence() {
     (first, end) = @doubtful_range(confidence)
     if first <= reading < end { return confidence }
@@ -85,6 +94,12 @@ pub fn Table.certainty(self, guess: Bit, confidence: Confidence) -> Certainty {
 
   top = @top_confidence()
   @certainties[if guess == @low_bit { top - confidence } else { top + 1 + confidence }]
+}
+
+// With all of its detail, a cell gets the certainty of its own band.
+pub proof fn certainty_is_the_bands(table: Table, reading: u8) {
+  claim table.certainty(table.guess(reading), table.confidence(reading))
+    == table.certainties[table.band(reading)]
 }
 
 // A cell whose confidence is lowered never looks more certain to whoever looks it up.
