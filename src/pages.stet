@@ -17,13 +17,21 @@
 // cast doubt on its neighbors, but is never taken for a confident one.
 
 import masks
+import cursor/low_bits { bit_at, number_at }
+import ./page_format {
+  Listing, confidence_after, count_groups, is_padding, next_group, read_code, read_groups,
+  read_layers, zeros_at,
+}
 import ./tables { Bit, Confidence, Table }
+
+part proofs/unpacking
 
 // The most cells in a page. With no more, a scale and a width each fit in their field.
 pub const max_cells = 1 << 30
 
 const field_bits = 5
 type Field = Int where 0 <= it < 1 << field_bits
+type Scale = Int where 0 <= it < (1 << field_bits) - 1
 
 // The most zeros of a code that are handled at once, so that they and the rest of it fit in a word.
 const max_zeros = 24
@@ -220,7 +228,7 @@ fn merge_pairs(edit positions: [u32]) -> Size {
 
 simd fn write_layer(layer: Layer, positions: [u32], start: Writer, edit bytes: [u8]) -> Writer {
   width = layer.width
-  low_bits = (u64(1) << width) - 1
+  mask = (u64(1) << width) - 1
 
   var writer = start, next = u64(0)
   writer.put(u64(layer.scale + 1), field_bits, edit bytes)
@@ -234,7 +242,7 @@ simd fn write_layer(layer: Layer, positions: [u32], start: Writer, edit bytes: [
       zeros -= max_zeros
     }
 
-    writer.put((((gap & low_bits) << 1) | 1) << zeros, zeros + 1 + width, edit bytes)
+    writer.put((((gap & mask) << 1) | 1) << zeros, zeros + 1 + width, edit bytes)
   }
 
   writer
@@ -265,11 +273,25 @@ pub table Damaged | message: Literal {
   bad_padding     | "its padding isn't zero"
 }
 
+// The layers of a packed page, or none if it's damaged.
+spec fn layers_in(packed: [u8], top: Int, cell_count: Int) -> [Listing]? {
+  require 0 <= cell_count <= 8 * packed.size
+
+  read_layers(packed[cell_count / 8..], 0, top, cell_count, [])
+}
+
 // Fills `cells` with a byte for each cell. `top` is the top confidence of the page's table.
 pub fn unpack(packed: [u8], top: Confidence, edit cells: [u8]) fails Damaged {
   require cells.size % 8 == 0, cells.size <= max_cells, cells.size / 8 <= packed.size
+  claim never panics
+  claim terminates
+  claim succeeds == (layers_in(packed, top, cells.size) is not none)
   claim if succeeds {
     every cell in 0..cells.size { (cells[cell] % 2 == 1) == has_one_for(packed, cell) }
+  }
+
+  claim if layers_in(packed, top, cells.size) is some(layers) {
+    every cell in 0..cells.size { cells[cell] / 2 == confidence_after(layers, cell) }
   }
 
   guess_bytes = cells.size / 8
@@ -280,107 +302,181 @@ pub fn unpack(packed: [u8], top: Confidence, edit cells: [u8]) fails Damaged {
 // It's quicker to lower the few listed cells than to raise the rest. So this starts every cell at
 // the top, and if some layers are missing, takes back the rises that they would have given.
 fn unpack_layers(layers: [u8], top: Confidence, edit cells: [u8]) fails Damaged {
+  require cells.size <= max_cells
+  spec whole = read_layers(layers, 0, top, (old cells).size, [])
+  claim succeeds == (whole is not none)
+  claim if whole is some(all) {
+    every cell in 0..cells.size { cells[cell] == 2 * confidence_after(all, cell) }
+  }
+
   cells.fill(cell_byte(0, top))
   var bit: Size = 0, layer_count: Confidence = 0
+  spec var seen: [Listing] = []
   while layer_count < top {
+    invariant bit <= 8 * layers.size and layer_count == seen.size and layer_count <= top
+    invariant seen.size == 0 or seen[seen.size - 1].scale == 0
+    invariant read_layers(layers, bit, top, cells.size, seen) == whole
+    invariant is_lowered_by(cells, seen, top)
+
     fields = bits_at(layers, bit)
-    scale = Field.of(Int(fields % (1 << field_bits)) - 1) else break
+    proof fields_match(fields, layers, bit)
+    scale = Scale.of(Int(fields % (1 << field_bits)) - 1) else break
     width = Field((fields >> field_bits) % (1 << field_bits))
     (start, listed) = (bit + 2 * field_bits, cell_byte(0, layer_count))
     layer_count += 1
-    if scale > 0 {
-      bit = read_blurred_layer(layers, start, scale, width, listed, edit cells)
-      break
+    spec before = cells
+    spec found = read_groups(layers, start, width, count_groups(cells.size, scale), [])
+    bit = read_layer(layers, start, scale, width, listed, edit cells)
+    spec layer = Listing {
+      scale,
+      width,
+      groups: if found is some((groups, _)) { groups } else { [] },
     }
 
-    bit = read_exact_layer(layers, start, width, listed, edit cells)
+    proof lowers_by_one_more(before, cells, seen, layer, top)
+    spec seen = seen + [layer]
+    if scale > 0 { break }
   }
 
-  if bits_at(layers, bit) != 0 or layers[bit.ceil_div(8)..].any(byte => byte != 0) {
-    fail Damaged.bad_padding
-  }
-
+  prove read_layers(layers, bit, top, cells.size, seen)
+    == if is_padding(layers, bit) { some(seen) } else { none }
+  if not is_all_zeros(layers, bit) { fail Damaged.bad_padding }
   if layer_count < top { lower_to(cell_byte(0, layer_count), edit cells) }
 }
 
-// Lowers the listed cells to the byte `listed`, and returns the bit after the layer.
-simd fn read_exact_layer(
-  layers: [u8],
-  start: Size,
-  width: Field,
-  listed: u8,
-  edit cells: [u8],
-) -> Size fails Damaged {
-  read_gaps(layers, start, width, cells.size, at => cells[at] = min(cells[at], listed))
+fn is_all_zeros(layers: [u8], bit: Size) -> Bool {
+  require bit <= 8 * layers.size
+  claim result == is_padding(layers, bit)
+
+  word = bits_at(layers, bit)
+  proof padding_is_zero_bytes(word, layers, bit)
+  word == 0 and layers[bit.ceil_div(8)..].all(byte => byte == 0)
 }
 
-simd fn read_blurred_layer(
+// Lowers the listed cells to the byte `listed`, and returns the bit after the layer.
+simd fn read_layer(
   layers: [u8],
   start: Size,
-  scale: Field,
+  scale: Scale,
   width: Field,
   listed: u8,
   edit cells: [u8],
 ) -> Size fails Damaged {
-  read_gaps(layers, start, width, cells.size.ceil_div(1 << scale), group => {
+  require cells.size <= max_cells
+  spec whole = read_groups(layers, start, width, count_groups((old cells).size, scale), [])
+  claim succeeds == (whole is not none)
+  claim if succeeds and whole is some((groups, end)) {
+    result == end
+      and end <= 8 * layers.size
+      and lowers_groups(old cells, cells, groups, scale, listed)
+  }
+
+  group_count = cells.size.ceil_div(1 << scale)
+  proof counts_groups(cells.size, scale)
+  var bit = start, next: Size = 0
+  if bit > 8 * layers.size { fail Damaged.unfinished }
+  spec var groups: [Int] = []
+  loop {
+    invariant bit <= 8 * layers.size and next <= group_count and next == next_group(groups)
+    invariant read_groups(layers, bit, width, group_count, groups) == whole
+    invariant lowers_groups(old cells, cells, groups, scale, listed)
+    decreases group_count - next
+
+    group = read_group(layers, edit bit, width, next, group_count)
+    spec groups = groups + [group]
+    if group == group_count { return bit }
+    lower_group(group, scale, listed, edit cells)
+    next = group + 1
+  }
+}
+
+inline fn lower_group(group: Size, scale: Scale, listed: u8, edit cells: [u8]) {
+  proved require cells.size <= max_cells and group < count_groups(cells.size, scale)
+  claim every cell in 0..cells.size {
+    cells[cell]
+      == if cell >> scale == group { min((old cells)[cell], listed) } else { (old cells)[cell] }
+  }
+
+  proof group_has_cells(cells.size, scale, group)
+  if scale == 0 {
+    cells[group] = min(cells[group], listed)
+  } else {
     for edit cell in cells[group << scale..min((group + 1) << scale, cells.size)] {
       cell = min(cell, listed)
     }
-  })
+  }
 }
 
-// Calls `visit` with each listed group, and returns the bit after the last gap.
-inline fn read_gaps(
+// Reads the code at `bit`, and returns the group that its gap reaches from `next`.
+inline fn read_group(
   layers: [u8],
-  start: Size,
+  edit bit: Size,
   width: Field,
+  next: Size,
   group_count: Size,
-  visit: fn(Size),
 ) -> Size fails Damaged {
-  require group_count <= max_cells
+  require next <= group_count <= max_cells, bit <= 8 * layers.size
+  spec code = read_code(layers, old bit, width, next)
+  claim succeeds == (code.0 <= group_count and code.1 <= 8 * layers.size)
+  claim if succeeds { result == code.0 and bit == code.1 }
 
   end = 8 * layers.size
-  low_bits = (u64(1) << width) - 1
-  var bit = start, next: Size = 0
-  if bit > end { fail Damaged.unfinished }
-  loop {
-    var word = bits_at(layers, bit), skipped = 0
-    while word.trailing_zeros() > max_zeros {
-      skipped += max_zeros
-      bit += max_zeros
-      if bit >= end { fail Damaged.unfinished }
-      word = bits_at(layers, bit)
-    }
+  var word = bits_at(layers, bit), skipped = 0
+  while word.trailing_zeros() > max_zeros {
+    invariant 0 <= skipped
+      and bit == old bit + skipped
+      and bit <= end
+      and is_word_at(word, layers, bit)
+    invariant zeros_at(layers, old bit) == skipped + zeros_at(layers, bit)
+    decreases end - bit
 
-    zeros = word.trailing_zeros()
-    bit += zeros + 1 + width
-    if bit > end { fail Damaged.unfinished }
-
-    if skipped + zeros > group_count { fail Damaged.past_the_end }  // So the shift can't overflow.
-    group = next + ((skipped + zeros) << width) + Int((word >> (zeros + 1)) & low_bits)
-    if group > group_count { fail Damaged.past_the_end }
-    if group == group_count { return bit }
-    visit(group)
-    next = group + 1
+    proof skips_word_zeros(word, layers, bit)
+    skipped += max_zeros
+    bit += max_zeros
+    if bit >= end { fail Damaged.unfinished }
+    word = bits_at(layers, bit)
   }
+
+  zeros = word.trailing_zeros()
+  proof word_has_code(word, layers, bit, width)
+  bit += zeros + 1 + width
+  if bit > end { fail Damaged.unfinished }
+
+  proof shift_grows(skipped + zeros, width)
+  if skipped + zeros > group_count { fail Damaged.past_the_end }  // So the shift can't overflow.
+  low = (word >> (zeros + 1)) & ((u64(1) << width) - 1)
+  group = next + ((skipped + zeros) << width) + Int(low)
+  if group > group_count { fail Damaged.past_the_end }
+  group
 }
 
 // Returns at least 57 bits, from this one on. Those after the last byte are zeros.
 inline fn bits_at(bytes: [u8], bit: Size) -> u64 {
   require bit <= 8 * bytes.size
+  claim is_word_at(result, bytes, bit)
 
   at = bit >> 3
   word = if at + 8 <= bytes.size { bytes.load_le64(at) } else { bytes[at..].load_le64_padded() }
+  proof if at + 8 <= bytes.size {
+    low_bits.load_matches(bytes, at)
+  } else {
+    low_bits.padded_load_matches(word, bytes, at)
+  }
+
+  proof low_bits.right_shift_matches(word, bytes, 8 * at, 64, bit & 7)
   word >> (bit & 7)
 }
 
 simd fn lower_to(limit: u8, edit cells: [u8]) {
+  claim every cell in 0..cells.size { cells[cell] == min((old cells)[cell], limit) }
+
   for edit cell in cells { cell = min(cell, limit) }
 }
 
 simd fn add_guesses(guesses: [u8], edit cells: [u8]) {
   require cells.size == 8 * guesses.size
   claim every cell in 0..cells.size { (cells[cell] % 2 == 1) == has_one_for(guesses, cell) }
+  claim every cell in 0..cells.size { cells[cell] / 2 == (old cells)[cell] / 2 }
 
   for word in 0..guesses.size / 4 {
     bits = guesses.load_le32(4 * word)
@@ -396,12 +492,13 @@ simd fn add_guesses(guesses: [u8], edit cells: [u8]) {
 inline fn add_block(bits: u32, edit block: [u8]) {
   require block.size == 32
   claim every k in 0..32 { (block[k] % 2 == 1) == has_bit(bits, k) }
+  claim every k in 0..32 { block[k] / 2 == (old block)[k] / 2 }
 
   for k in 0..32 { block[k] = with_guess(block[k], (bits >> k) & 1 == 1) }
 }
 
 inline fn with_guess(cell: u8, is_one: Bool) -> u8 {
-  claim (result % 2 == 1) == is_one
+  claim (result % 2 == 1) == is_one and result / 2 == cell / 2
 
   if is_one { cell | 1 } else { cell & 0xfe }
 }

@@ -162,14 +162,14 @@ fn plain_unpacked(page: [u8], top: Confidence, cell_count: Size) -> List<u8> {
   var cells = bits[..cell_count].map(bit => u8(bit)), at = cell_count
   for confidence in 0..top {
     if not bits[at..].first_items(5).has(1) { break }
-    scale = number_at(bits, edit at, 5) - 1
-    width = number_at(bits, edit at, 5)
+    scale = take_number(bits, edit at, 5) - 1
+    width = take_number(bits, edit at, 5)
     group_count = cell_count.ceil_div(1 << scale)
     var next = 0
     while next <= group_count {
       zeros = bits[at..].find(1) else fail Damaged.unfinished
       at += zeros + 1
-      gap = (zeros << width) + number_at(bits, edit at, width)
+      gap = (zeros << width) + take_number(bits, edit at, width)
       if next + gap > group_count { fail Damaged.past_the_end }
       for edit cell in cells[
         min(next << scale, cell_count)..min((next + gap) << scale, cell_count)
@@ -187,7 +187,7 @@ fn plain_unpacked(page: [u8], top: Confidence, cell_count: Size) -> List<u8> {
   cells
 }
 
-fn number_at(bits: [Int], edit at: Size, width: Int) -> Int {
+fn take_number(bits: [Int], edit at: Size, width: Int) -> Int {
   if at + width > bits.size { fail Damaged.unfinished }
   var number = 0
   for k in 0..width { number += bits[at + k] << k }
@@ -301,15 +301,19 @@ fn expect_plain_layer(cells: [Size], cell_count: Size, room_bits: Int) -> Layer?
 
   layer = try fitted
   bits = by_scale[layer.scale]
-  var bytes = List.filled(bits.size / 8 + 8, u8(0)), visited = List<Size>()
+  var bytes = List.filled(bits.size / 8 + 8, u8(0))
   expect write_layer(layer, positions, Writer {}, edit bytes).bit_count() == bits.size
   expect bytes == bytes_of(bits, bytes.size)
 
   group_count = cell_count.ceil_div(1 << layer.scale)
   sent_bytes = bytes[..bits.size.ceil_div(8)]
-  end = read_gaps(sent_bytes, 10, layer.width, group_count, group => visited.push(group))
-  expect end == bits.size
-  expect visited == Set.of(cells.map(cell => Size(cell >> layer.scale))).keys()
+  var bit: Size = 10, next: Size = 0
+  for group in Set.of(cells.map(cell => Size(cell >> layer.scale))).keys() + [group_count] {
+    expect read_group(sent_bytes, edit bit, layer.width, next, group_count) == group
+    next = group + 1
+  }
+
+  expect bit == bits.size
   layer
 }
 
