@@ -24,7 +24,7 @@ import ./page_format {
 }
 import ./tables { Bit, Confidence, Table }
 
-part proofs/unpacking
+part proofs/finding, proofs/unpacking
 
 // The most cells in a page. With no more, a scale and a width each fit in their field.
 pub const max_cells = 1 << 30
@@ -109,6 +109,8 @@ fn guess_byte(table: Table, readings: [u8]) -> u8 {
 }
 
 fn Packer.pack_layers(edit self, table: Table, readings: [u8], edit room: [u8]) -> Bool {
+  proved require readings.size <= max_cells
+
   // Both have slack, since they're written several items at a time.
   @positions.grow_to(readings.size + 8, 0)
   @layers.grow_to(full_size(readings.size) + 8, 0)
@@ -132,6 +134,16 @@ fn Packer.pack_layers(edit self, table: Table, readings: [u8], edit room: [u8]) 
   is_whole
 }
 
+// Those of the first `count` cells that the table gives this confidence, in order.
+spec fn cells_with(table: Table, confidence: Int, readings: [u8], count: Int) -> [Int] {
+  require 0 <= count <= readings.size
+  claim result.size <= count
+
+  if count == 0 { return [] }
+  earlier = cells_with(table, confidence, readings, count - 1)
+  if table.confidence(readings[count - 1]) == confidence { earlier + [count - 1] } else { earlier }
+}
+
 // Stores the positions of the cells that have this confidence, and returns how many there are.
 simd fn find_cells(
   table: Table,
@@ -140,6 +152,9 @@ simd fn find_cells(
   edit positions: [u32],
 ) -> Size {
   require confidence < table.top_confidence(), positions.size >= readings.size + 8
+  proved require readings.size <= max_cells
+  claim result <= readings.size
+    and positions[..result] == cells_with(table, confidence, readings, readings.size)
 
   // The cells are in two bands, one on each side of the guess's boundary.
   middle = table.top_confidence()
@@ -150,32 +165,71 @@ simd fn find_cells(
 
   var count: Size = 0
   for word in 0..readings.size / 64 {
+    invariant count <= 64 * word
+      and positions[..count] == cells_with(table, confidence, readings, 64 * word)
+
     block = readings[64 * word..64 * word + 64]
-    var found =
-      masks.bitmask_x64(k => (block[k] -% low < low_size) | (block[k] -% high < high_size))
-
-    // Storing four at a time, needed or not, saves a mispredicted branch in most blocks.
-    end = count + found.count_ones()
-    loop {
-      edit four = positions[count..count + 4]
-      for k in 0..4 {
-        four[k] = u32.wrap(64 * word + masks.first_set_bit(found))
-        found = masks.clear_first_set_bit(found)
-      }
-
-      if found == 0 { break }
-      count += 4
+    found = masks.bitmask_x64(k => (block[k] -% low < low_size) | (block[k] -% high < high_size))
+    prove every k in 0..64 {
+      has_bit(found, k) == (table.confidence(readings[64 * word + k]) == confidence)
+    } by {
+      is_in_two_bands(table, confidence, block[k])
     }
 
-    count = end
+    proof mask_lists_cells(table, confidence, readings, 64 * word, found, 0)
+    count = store_positions(found, 64 * word, edit positions, count)
   }
 
   for at in readings.size / 64 * 64..readings.size {
+    invariant count <= at and positions[..count] == cells_with(table, confidence, readings, at)
+
     positions[count] = u32(at)
     count += Int(table.confidence(readings[at]) == confidence)
   }
 
   count
+}
+
+// Adds a position for each set bit after the first `start` positions, and returns the new count.
+// Storing four at a time, needed or not, saves a mispredicted branch in most blocks.
+inline fn store_positions(mask: u64, first: Size, edit positions: [u32], start: Size) -> Size {
+  proved require first + 64 <= max_cells, start + 68 <= positions.size
+  spec all = (old positions)[..start] + set_bits(mask, first)
+  claim result <= start + 64 and positions[..result] == all
+
+  var found = mask, count = start
+  loop {
+    invariant start <= count <= all.size and is_stored(positions, count, found, first, all)
+    decreases all.size - count
+
+    spec bits = found
+    found = store_four(found, first, edit positions[count..count + 4])
+    prove every i in count..min(count + 4, all.size) {
+      positions[i] == set_bits(bits, first)[i - count]
+    }
+
+    prove is_stored(positions, count + 4, found, first, all)
+    if found == 0 { return start + mask.count_ones() }
+    count += 4
+  }
+}
+
+// Stores the positions of the lowest four set bits, and returns the other bits.
+inline fn store_four(mask: u64, first: Size, edit four: [u32]) -> u64 {
+  require four.size == 4
+  proved require first + 64 <= max_cells
+  spec all = set_bits(mask, first)
+  claim is_stored(four, 4, result, first, all)
+
+  var found = mask
+  for k in 0..4 {
+    invariant is_stored(four, k, found, first, all)
+
+    four[k] = u32.wrap(first + masks.first_set_bit(found))
+    found = masks.clear_first_set_bit(found)
+  }
+
+  found
 }
 
 data Layer { scale: Field, width: Field, gap_count: Size }
