@@ -63,3 +63,18 @@ spec fn is_stored(positions: [u32], count: Size, mask: u64, first: Int, all: [In
     and (every i in 0..done { positions[i] == all[i] })
     and set_bits(mask, first) == all[done..]
 }
+
+proof fn found_cells_are_groups(table: Table, confidence: Int, readings: [u8], count: Int) {
+  require 0 <= count <= readings.size
+  decreases count
+
+  spec found = cells_with(table, confidence, readings, count)
+  claim are_groups(found + [count], count)
+  claim every cell in 0..readings.size {
+    found.has(cell) == (cell < count and table.confidence(readings[cell]) == confidence)
+  }
+
+  if count > 0 {
+    found_cells_are_groups(table, confidence, readings, count - 1)
+  }
+}

@@ -1,0 +1,84 @@
+// Terms and lemmas for the proof that a fitted layer lists every doubtful cell, and has the size
+// that was worked out for it.
+
+part of pages
+
+// Whether `groups` has the group of each of `cells`, and at scale 0 no other. Both end with the
+// page's end.
+spec fn covers(groups: [Int], cells: [Int], scale: Scale) -> Bool {
+  cells.size > 0
+    and are_groups(groups, count_groups(cells[cells.size - 1], scale))
+    and (every i in 0..cells.size - 1 { groups[..groups.size - 1].has(cells[i] >> scale) })
+    and (if scale == 0 { groups == cells })
+}
+
+proof fn covers_itself(cells: [Int]) {
+  require cells.size > 0, are_groups(cells, cells[cells.size - 1])
+  claim covers(cells, cells, 0)
+
+  prove every i in 0..cells.size - 1 { cells[..cells.size - 1][i] == cells[i] >> 0 }
+}
+
+proof fn halves_groups(cell_count: Size, scale: Scale) {
+  require cell_count <= max_cells, count_groups(cell_count, scale) > 1
+  claim scale < 30
+    and count_groups(cell_count, scale + 1) == (count_groups(cell_count, scale) + 1) / 2
+
+  cases scale
+}
+
+proof fn halves_group(cell: Int, scale: Scale) {
+  require cell >> scale >= 0
+  claim (cell >> scale) / 2 == cell >> (scale + 1)
+
+  cases scale
+}
+
+proof fn covers_when_merged(groups: [Int], merged: [Int], cells: [Int], scale: Scale) {
+  require scale < 30, covers(groups, cells, scale)
+  require every group in groups { group >= 0 }
+  require are_groups(merged, count_groups(cells[cells.size - 1], scale + 1))
+  require count_groups(cells[cells.size - 1], scale + 1) == (groups[groups.size - 1] + 1) / 2
+  require every i in 0..groups.size - 1 { merged.has(groups[i] / 2) }
+  claim covers(merged, cells, scale + 1)
+
+  prove every i in 0..cells.size - 1 { merged[..merged.size - 1].has(cells[i] >> (scale + 1)) } by {
+    prove groups[..groups.size - 1].has(cells[i] >> scale)
+    halves_group(cells[i], scale)
+    prove merged.has((cells[i] >> scale) / 2)
+  }
+}
+
+// How many zeros the first `count` codes begin with in all.
+spec fn zeros_in(groups: [Int], width: Field, count: Int) -> Int {
+  require 0 <= count <= groups.size
+
+  if count == 0 { return 0 }
+  zeros_in(groups, width, count - 1) + (gap_before(groups, count - 1) >> width)
+}
+
+proof fn zeros_are_few(groups: [Int], group_count: Int, width: Field, count: Int) {
+  require are_groups(groups, group_count), 1 <= count <= groups.size
+  decreases count
+
+  spec zeros = zeros_in(groups, width, count)
+  claim 0 <= zeros and zeros * (if width == 0 { 1 } else { 2 }) <= groups[count - 1] - (count - 1)
+  claim gap_codes(groups, width, count).size == count * (1 + width) + zeros
+
+  gap = gap_before(groups, count - 1)
+  prove 0 <= gap >> width and (gap >> width) * (if width == 0 { 1 } else { 2 }) <= gap by {
+    cases width
+  }
+
+  if count > 1 { zeros_are_few(groups, group_count, width, count - 1) }
+}
+
+// A width that suits the mean gap is never worse than width 0.
+proof fn codes_are_short(groups: [Int], group_count: Int, width: Field) {
+  require are_groups(groups, group_count)
+  require width == 0 or groups.size << width <= group_count - (groups.size - 1)
+  claim gap_codes(groups, width, groups.size).size <= group_count + 1
+
+  zeros_are_few(groups, group_count, width, groups.size)
+  prove 2 * groups.size * width <= groups.size << width by { cases width }
+}
