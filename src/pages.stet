@@ -19,12 +19,13 @@
 import masks
 import cursor/low_bits { bit_at, number_at }
 import ./page_format {
-  Listing, are_groups, gap_before, gap_codes, layer_bits, confidence_after, count_groups,
-  is_padding, next_group, read_code, read_groups, read_layers, zeros_at,
+  Listing, all_layer_bits, are_layers, holds_bits, number_bits, rice_code, zero_bits, are_groups,
+  gap_before, gap_codes, layer_bits, confidence_after, count_groups, is_padding, next_group,
+  read_code, read_groups, read_layers, zeros_at,
 }
 import ./tables { Bit, Confidence, Table }
 
-part proofs/finding, proofs/fitting, proofs/unpacking
+part proofs/finding, proofs/fitting, proofs/writing, proofs/unpacking
 
 // The most cells in a page. With no more, a scale and a width each fit in their field.
 pub const max_cells = 1 << 30
@@ -45,6 +46,20 @@ pub fn full_size(cell_count: Size) -> Size {
 // The guess that a packed page holds for a cell.
 spec fn has_one_for(packed: [u8], cell: Int) -> Bool { has_bit(packed[cell / 8], cell % 8) }
 
+// Whether these layers leave no cell with more confidence than the table gives it.
+spec fn never_overstates(layers: [Listing], table: Table, readings: [u8]) -> Bool {
+  every cell in 0..readings.size {
+    confidence_after(layers, cell) <= table.confidence(readings[cell])
+  }
+}
+
+// Whether none of these layers is blurred, and each cell rises as far as it should by them.
+spec fn is_exact(layers: [Listing], table: Table, readings: [u8]) -> Bool {
+  (every layer in layers { layer.scale == 0 }) and every cell in 0..readings.size {
+    confidence_after(layers, cell) == min(table.confidence(readings[cell]), layers.size)
+  }
+}
+
 // Scratch space that's reused from page to page.
 pub type Packer { positions: List<u32>, layers: List<u8> }
 
@@ -53,9 +68,19 @@ pub fn Packer.new() -> Packer { Packer { positions: [], layers: [] } }
 // Fills `packed`, whose size is the allowance. Returns false if some detail was dropped.
 pub fn Packer.pack(edit self, table: Table, readings: [u8], edit packed: [u8]) -> Bool {
   require readings.size % 8 == 0, readings.size <= max_cells, readings.size / 8 <= packed.size
+  claim never panics
+  claim terminates
   claim every cell in 0..readings.size {
     has_one_for(packed, cell) == (table.guess(readings[cell]) == 1)
   }
+
+  claim layers_in(packed, table.top_confidence(), readings.size) is some(layers)
+    and never_overstates(layers, table, readings)
+    and (if result {
+      is_exact(layers, table, readings) and layers.size == table.top_confidence()
+    })
+
+  claim if packed.size >= full_size(readings.size) { result }
 
   guess_bytes = readings.size / 8
   pack_guesses(table, readings, edit packed[..guess_bytes])
@@ -110,21 +135,42 @@ fn guess_byte(table: Table, readings: [u8]) -> u8 {
 
 fn Packer.pack_layers(edit self, table: Table, readings: [u8], edit room: [u8]) -> Bool {
   proved require readings.size <= max_cells
+  claim read_layers(room, 0, table.top_confidence(), readings.size, []) is some(layers)
+    and never_overstates(layers, table, readings)
+    and (if result {
+      is_exact(layers, table, readings) and layers.size == table.top_confidence()
+    })
+
+  claim if 8 * room.size >= 3 * longest_layer(readings.size) { result }
 
   // Both have slack, since they're written several items at a time.
   @positions.grow_to(readings.size + 8, 0)
   @layers.grow_to(full_size(readings.size) + 8, 0)
 
   var writer = Writer {}, is_whole = true
+  spec var sent: [Listing] = []
   for confidence in 0..table.top_confidence() {
+    invariant is_whole and sent.size == confidence and is_exact(sent, table, readings)
+    invariant are_layers(sent, table.top_confidence(), readings.size)
+    invariant writer.is_stored_in(@layers) and writer.written(@layers) == all_layer_bits(sent)
+    invariant writer.bit_count() <= min(8 * room.size, confidence * longest_layer(readings.size))
+
     count = find_cells(table, confidence, readings, edit @positions)
     @positions[count] = u32(readings.size)
+    spec cells = cells_with(table, confidence, readings, readings.size) + [readings.size]
     proof found_cells_are_groups(table, confidence, readings, readings.size)
-    prove @positions[..count + 1]
-      == cells_with(table, confidence, readings, readings.size) + [readings.size]
+    prove @positions[..count + 1] == cells
+    prove (confidence + 1) * longest_layer(readings.size) <= 3 * longest_layer(readings.size) by {
+      cases confidence
+    }
+
     fitted = fit_layer(edit @positions[..count + 1], 8 * room.size - writer.bit_count())
     if fitted is some(layer) {
+      spec listing = layer.listing(@positions)
+      prove listing == layer.listing(@positions[..count + 1])
       writer = write_layer(layer, @positions, writer, edit @layers)
+      proof adds_safe_layer(sent, listing, table, readings)
+      spec sent = sent + [listing]
     }
 
     is_whole = fitted?.scale == 0
@@ -134,6 +180,8 @@ fn Packer.pack_layers(edit self, table: Table, readings: [u8], edit room: [u8]) 
   used = writer.bit_count().ceil_div(8)
   room[..used].copy_from(@layers[..used])
   room[used..].fill(0)
+  proof copies_and_pads(writer, @layers, room)
+  proof page_format.layers_read_back(room, table.top_confidence(), readings.size, sent)
   is_whole
 }
 
@@ -352,22 +400,26 @@ fn merge_pairs(edit positions: [u32]) -> Size {
 }
 
 simd fn write_layer(layer: Layer, positions: [u32], start: Writer, edit bytes: [u8]) -> Writer {
-  width = layer.width
-  mask = (u64(1) << width) - 1
+  spec groups = positions[..layer.gap_count]
+  spec all = start.written(old bytes) + layer_bits(layer.listing(positions))
+  proved require 0 < layer.gap_count <= positions.size
+    and are_groups(groups, groups[groups.size - 1])
+  proved require start.is_stored_in(bytes) and all.size / 8 + 8 <= bytes.size
+  claim result.is_stored_in(bytes) and result.written(bytes) == all
 
   var writer = start, next = u64(0)
   writer.put(u64(layer.scale + 1), field_bits, edit bytes)
-  writer.put(u64(width), field_bits, edit bytes)
-  for position in positions[..layer.gap_count] {
-    gap = u64(position) - next
-    next = u64(position) + 1
-    var zeros = Int(gap >> width)
-    while zeros > max_zeros {
-      writer.put(0, max_zeros, edit bytes)
-      zeros -= max_zeros
-    }
+  writer.put(u64(layer.width), field_bits, edit bytes)
+  spec header = writer.written(bytes)
+  for i, position in positions[..layer.gap_count] {
+    invariant next == (if i == 0 { 0 } else { groups[i - 1] + 1 })
+    invariant writer.is_stored_in(bytes)
+      and writer.written(bytes) == header + gap_codes(groups, layer.width, i)
 
-    writer.put((((gap & mask) << 1) | 1) << zeros, zeros + 1 + width, edit bytes)
+    proof codes_only_grow(groups, layer.width, i + 1, groups.size)
+    prove position - next == gap_before(groups, i)
+    writer.put_code(u64(position) - next, layer.width, edit bytes)
+    next = u64(position) + 1
   }
 
   writer
@@ -378,12 +430,43 @@ data Writer { whole_bytes: Size = 0, pending: u64 = 0, pending_bits: Int where 0
 
 fn Writer.bit_count(self) -> Int { 8 * @whole_bytes + @pending_bits }
 
+inline fn Writer.put_code(edit self, gap: u64, width: Field, edit bytes: [u8]) {
+  spec before = (old self).written(old bytes)
+  proved require gap <= u32.max_value() and @is_stored_in(bytes)
+  proved require (before.size + rice_code(gap, width).size) / 8 + 8 <= bytes.size
+  claim @is_stored_in(bytes) and @written(bytes) == before + rice_code(gap, width)
+
+  var zeros = Int(gap >> width)
+  while zeros > max_zeros {
+    invariant 0 <= zeros <= gap >> width and @is_stored_in(bytes)
+    invariant @written(bytes) == before + zero_bits(Int(gap >> width) - zeros)
+
+    @put(0, max_zeros, edit bytes)
+    proof adds_zeros(Int(gap >> width) - zeros, max_zeros)
+    zeros -= max_zeros
+  }
+
+  proof code_is_in_word(gap, width, zeros)
+  proof adds_zeros(Int(gap >> width) - zeros, zeros)
+  @put((((gap & ((u64(1) << width) - 1)) << 1) | 1) << zeros, zeros + 1 + width, edit bytes)
+}
+
 inline fn Writer.put(edit self, bits: u64, count: Int, edit bytes: [u8]) {
   require 0 <= count <= 56
+  proved require bits >> count == 0 and @is_stored_in(bytes) and @whole_bytes + 8 <= bytes.size
+  claim @is_stored_in(bytes)
+  claim @written(bytes) == (old self).written(old bytes) + number_bits(bits, count)
 
+  spec (before, earlier) = (self, bytes)
+  proof joins_words(@pending, @pending_bits, bits, count)
   word = @pending | (bits << @pending_bits)
   bytes.store_le64(@whole_bytes, word)
+  proof stores_bits(before, earlier, bytes, word, bits, count)
   filled = @pending_bits + count
+  prove filled & 7 == 0 or bytes[@whole_bytes + (filled >> 3)] == word >> (filled & 56) by {
+    cases filled >> 3
+  }
+
   @whole_bytes += filled >> 3
   @pending = word >> (filled & 56)
   @pending_bits = filled & 7

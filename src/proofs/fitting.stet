@@ -82,3 +82,21 @@ proof fn codes_are_short(groups: [Int], group_count: Int, width: Field) {
   zeros_are_few(groups, group_count, width, groups.size)
   prove 2 * groups.size * width <= groups.size << width by { cases width }
 }
+
+// A cell only rises past a confidence if it's in no listed group, and so doesn't have it.
+proof fn adds_safe_layer(sent: [Listing], layer: Listing, table: Table, readings: [u8]) {
+  spec cells = cells_with(table, sent.size, readings, readings.size) + [readings.size]
+  spec top = table.top_confidence()
+
+  require sent.size < top, are_layers(sent, top, readings.size), is_exact(sent, table, readings)
+  require covers(layer.groups, cells, layer.scale)
+
+  claim are_layers(sent + [layer], top, readings.size)
+  claim never_overstates(sent + [layer], table, readings)
+  claim if layer.scale == 0 { is_exact(sent + [layer], table, readings) }
+
+  found_cells_are_groups(table, sent.size, readings, readings.size)
+  prove every cell in 0..readings.size {
+    if table.confidence(readings[cell]) == sent.size { layer.lists(cell) }
+  }
+}
