@@ -5,6 +5,7 @@ import parallel
 import ./coders { PageBytes }
 import ./evidence { Samples, Tally }
 import ./pages { Packer }
+import ./round_trip
 import ./tables { Table }
 
 const cell_values = 8  // An unpacked cell is a byte from 0 to 7.
@@ -66,10 +67,13 @@ fn Worker.deliver_page(edit self, page: Samples, table: Table, allowance: Size) 
   @packed.grow_to(allowance, 0)
   @cells.grow_to(cell_count, 0)
 
-  is_whole = @packer.pack(table, page.readings, edit @packed[..allowance])
-  pages.unpack(@packed[..allowance], table.top_confidence(), edit @cells[..cell_count]) catch _ {
-    panic("a page that was just packed is damaged")
-  }
+  is_whole = round_trip.send(
+    edit @packer,
+    table,
+    page.readings,
+    edit @packed[..allowance],
+    edit @cells[..cell_count],
+  )
 
   by_cell = tally_cells(@cells[..cell_count], page.written)
   @delivery.add(Delivery { by_cell, page_count: 1, cut_count: Int(not is_whole) })

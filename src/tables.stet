@@ -60,7 +60,9 @@ pub fn Table.top_confidence(self) -> Confidence {
 pub fn Table.guess_boundary(self) -> Boundary { @boundaries[@top_confidence()] }
 
 // The band that a reading is in. The claims that use it say what the diagram at the top does.
-spec fn Table.band(self, reading: u8) -> Int { @boundaries.count(boundary => boundary <= reading) }
+pub spec fn Table.band(self, reading: u8) -> Int {
+  @boundaries.count(boundary => boundary <= reading)
+}
 
 pub fn Table.guess(self, reading: u8) -> Bit {
   claim (result == @low_bit) == (@band(reading) <= @boundaries.size / 2)
