@@ -19,9 +19,9 @@
 import masks
 import cursor/low_bits { bit_at, number_at }
 import ./page_format {
-  Listing, all_layer_bits, are_layers, holds_bits, number_bits, rice_code, zero_bits, are_groups,
-  gap_before, gap_codes, layer_bits, confidence_after, count_groups, is_padding, next_group,
-  read_code, read_groups, read_layers, zeros_at,
+  Listing, all_layer_bits, are_groups, are_layers, confidence_after, count_groups, gap_before,
+  gap_codes, holds_bits, is_padding, layer_bits, next_group, number_bits, read_code, read_groups,
+  read_layers, rice_code, zero_bits, zeros_at,
 }
 import ./tables { Bit, Confidence, Table }
 
@@ -96,6 +96,7 @@ simd fn pack_guesses(table: Table, readings: [u8], edit guesses: [u8]) {
   boundary = u8(table.guess_boundary())
   flip = if table.low_bit == 1 { u64.max_value() } else { 0 }
   for word in 0..guesses.size / 8 {
+    // Each word leaves the earlier guesses alone.
     invariant every cell in 0..64 * word {
       has_one_for(guesses, cell) == (table.guess(readings[cell]) == 1)
     }
@@ -253,12 +254,7 @@ inline fn store_positions(mask: u64, first: Size, edit positions: [u32], start: 
     invariant start <= count <= all.size and is_stored(positions, count, found, first, all)
     decreases all.size - count
 
-    spec bits = found
     found = store_four(found, first, edit positions[count..count + 4])
-    prove every i in count..min(count + 4, all.size) {
-      positions[i] == set_bits(bits, first)[i - count]
-    }
-
     prove is_stored(positions, count + 4, found, first, all)
     if found == 0 { return start + mask.count_ones() }
     count += 4
@@ -310,20 +306,20 @@ fn fit_layer(edit positions: [u32], room_bits: Int) -> Layer? {
   claim if room_bits >= longest_layer(cell_count) { result is some(layer) and layer.scale == 0 }
 
   var scale: Scale = 0, gap_count = positions.size
-  proof covers_itself(cells)
   loop {
+    // Blurring never loses a doubtful cell.
     invariant 0 < gap_count <= positions.size and covers(positions[..gap_count], cells, scale)
-    invariant if room_bits >= longest_layer(cell_count) { scale == 0 }
     decreases 31 - scale
 
     group_count = Int(positions[gap_count - 1])
     spec groups: [Int] = positions[..gap_count]
-    proof counts_groups(cell_count, scale)
     proof zeros_are_few(groups, group_count, 0, gap_count)
     width = choose_width(group_count - (gap_count - 1), gap_count)
     proof zeros_are_few(groups, group_count, width, gap_count)
     bits = 2 * field_bits + gap_count * (1 + width) + count_zeros(positions[..gap_count], width)
     proof codes_are_short(groups, group_count, width)
+
+    // The size that's worked out is the size that will be written.
     prove bits == layer_bits(Listing { scale, width, groups }).size
     if bits <= room_bits { return Layer { scale, width, gap_count } }
     if group_count <= 1 { return none }
@@ -341,10 +337,7 @@ fn choose_width(gap_total: Size, gap_count: Size) -> Field {
   claim result == 0 or gap_count << result <= gap_total
 
   mean_gap = gap_total / gap_count
-  width = Field(max(u64(mean_gap).bit_width() - 1, 0))
-  prove width == 0 or 1 << width <= mean_gap
-  prove width == 0 or gap_count << width <= gap_count * mean_gap by { cases width }
-  width
+  Field(max(u64(mean_gap).bit_width() - 1, 0))
 }
 
 // Returns how many zeros the gaps' codes begin with in all. The gaps add up to less than a page, so
@@ -356,10 +349,7 @@ simd fn count_zeros(positions: [u32], width: Field) -> u32 {
 
   var zeros = positions[0] >> width
   for i in 1..positions.size {
-    invariant zeros == zeros_in(positions, width, i)
-
     proof zeros_are_few(positions, positions[positions.size - 1], width, i + 1)
-    prove positions[i] -% positions[i - 1] -% 1 == gap_before(positions, i)
     zeros +%= (positions[i] -% positions[i - 1] -% 1) >> width
   }
 
@@ -377,18 +367,12 @@ fn merge_pairs(edit positions: [u32]) -> Size {
 
   var count: Size = 0, previous = u32.max_value()
   for i in 0..positions.size - 1 {
-    invariant count <= i and every j in i..positions.size { positions[j] == groups[j] }
     invariant if i == 0 {
       previous == u32.max_value()
     } else {
       count > 0 and previous == positions[count - 1] and previous == groups[i - 1] / 2
     }
 
-    invariant every j in 0..count { 2 * positions[j] < group_count }
-    invariant every j in 1..count { positions[j - 1] < positions[j] }
-    invariant every j in 0..i { positions[..count].has(groups[j] / 2) }
-
-    prove gap_before(groups, i) >= 0
     group = positions[i] >> 1
     positions[count] = group
     count += Int(group != previous)
@@ -412,7 +396,6 @@ simd fn write_layer(layer: Layer, positions: [u32], start: Writer, edit bytes: [
   writer.put(u64(layer.width), field_bits, edit bytes)
   spec header = writer.written(bytes)
   for i, position in positions[..layer.gap_count] {
-    invariant next == (if i == 0 { 0 } else { groups[i - 1] + 1 })
     invariant writer.is_stored_in(bytes)
       and writer.written(bytes) == header + gap_codes(groups, layer.width, i)
 
@@ -438,7 +421,6 @@ inline fn Writer.put_code(edit self, gap: u64, width: Field, edit bytes: [u8]) {
 
   var zeros = Int(gap >> width)
   while zeros > max_zeros {
-    invariant 0 <= zeros <= gap >> width and @is_stored_in(bytes)
     invariant @written(bytes) == before + zero_bits(Int(gap >> width) - zeros)
 
     @put(0, max_zeros, edit bytes)
@@ -462,11 +444,8 @@ inline fn Writer.put(edit self, bits: u64, count: Int, edit bytes: [u8]) {
   word = @pending | (bits << @pending_bits)
   bytes.store_le64(@whole_bytes, word)
   proof stores_bits(before, earlier, bytes, word, bits, count)
-  filled = @pending_bits + count
-  prove filled & 7 == 0 or bytes[@whole_bytes + (filled >> 3)] == word >> (filled & 56) by {
-    cases filled >> 3
-  }
 
+  filled = @pending_bits + count
   @whole_bytes += filled >> 3
   @pending = word >> (filled & 56)
   @pending_bits = filled & 7
@@ -521,9 +500,10 @@ fn unpack_layers(layers: [u8], top: Confidence, edit cells: [u8]) fails Damaged 
   var bit: Size = 0, layer_count: Confidence = 0
   spec var seen: [Listing] = []
   while layer_count < top {
-    invariant bit <= 8 * layers.size and layer_count == seen.size and layer_count <= top
     invariant seen.size == 0 or seen[seen.size - 1].scale == 0
     invariant read_layers(layers, bit, top, cells.size, seen) == whole
+
+    // The cells that no layer has listed yet are still at the top.
     invariant is_lowered_by(cells, seen, top)
 
     fields = bits_at(layers, bit)
@@ -605,7 +585,6 @@ inline fn lower_group(group: Size, scale: Scale, listed: u8, edit cells: [u8]) {
       == if cell >> scale == group { min((old cells)[cell], listed) } else { (old cells)[cell] }
   }
 
-  proof group_has_cells(cells.size, scale, group)
   if scale == 0 {
     cells[group] = min(cells[group], listed)
   } else {
@@ -631,10 +610,6 @@ inline fn read_group(
   end = 8 * layers.size
   var word = bits_at(layers, bit), skipped = 0
   while word.trailing_zeros() > max_zeros {
-    invariant 0 <= skipped
-      and bit == old bit + skipped
-      and bit <= end
-      and is_word_at(word, layers, bit)
     invariant zeros_at(layers, old bit) == skipped + zeros_at(layers, bit)
     decreases end - bit
 
@@ -650,7 +625,6 @@ inline fn read_group(
   bit += zeros + 1 + width
   if bit > end { fail Damaged.unfinished }
 
-  proof shift_grows(skipped + zeros, width)
   if skipped + zeros > group_count { fail Damaged.past_the_end }  // So the shift can't overflow.
   low = (word >> (zeros + 1)) & ((u64(1) << width) - 1)
   group = next + ((skipped + zeros) << width) + Int(low)

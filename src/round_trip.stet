@@ -29,14 +29,6 @@ pub fn send(
   claim every at, reading in readings {
     table.certainty(Int(cells[at] % 2), Int(cells[at] / 2))
       <= table.certainties[table.band(reading)]
-  } by {
-    tables.lower_confidence_is_no_more_certain(
-      table,
-      table.guess(reading),
-      Int(cells[at] / 2),
-      table.confidence(reading),
-    )
-    tables.certainty_is_the_bands(table, reading)
   }
 
   // No detail is dropped without saying so, or if there are four bits a cell and five bytes more.

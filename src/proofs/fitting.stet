@@ -12,26 +12,15 @@ spec fn covers(groups: [Int], cells: [Int], scale: Scale) -> Bool {
     and (if scale == 0 { groups == cells })
 }
 
-proof fn covers_itself(cells: [Int]) {
-  require cells.size > 0, are_groups(cells, cells[cells.size - 1])
-  claim covers(cells, cells, 0)
-
-  prove every i in 0..cells.size - 1 { cells[..cells.size - 1][i] == cells[i] >> 0 }
-}
-
 proof fn halves_groups(cell_count: Size, scale: Scale) {
   require cell_count <= max_cells, count_groups(cell_count, scale) > 1
   claim scale < 30
     and count_groups(cell_count, scale + 1) == (count_groups(cell_count, scale) + 1) / 2
-
-  cases scale
 }
 
 proof fn halves_group(cell: Int, scale: Scale) {
   require cell >> scale >= 0
   claim (cell >> scale) / 2 == cell >> (scale + 1)
-
-  cases scale
 }
 
 proof fn covers_when_merged(groups: [Int], merged: [Int], cells: [Int], scale: Scale) {
@@ -43,9 +32,7 @@ proof fn covers_when_merged(groups: [Int], merged: [Int], cells: [Int], scale: S
   claim covers(merged, cells, scale + 1)
 
   prove every i in 0..cells.size - 1 { merged[..merged.size - 1].has(cells[i] >> (scale + 1)) } by {
-    prove groups[..groups.size - 1].has(cells[i] >> scale)
     halves_group(cells[i], scale)
-    prove merged.has((cells[i] >> scale) / 2)
   }
 }
 
@@ -65,11 +52,6 @@ proof fn zeros_are_few(groups: [Int], group_count: Int, width: Field, count: Int
   claim 0 <= zeros and zeros * (if width == 0 { 1 } else { 2 }) <= groups[count - 1] - (count - 1)
   claim gap_codes(groups, width, count).size == count * (1 + width) + zeros
 
-  gap = gap_before(groups, count - 1)
-  prove 0 <= gap >> width and (gap >> width) * (if width == 0 { 1 } else { 2 }) <= gap by {
-    cases width
-  }
-
   if count > 1 { zeros_are_few(groups, group_count, width, count - 1) }
 }
 
@@ -80,7 +62,6 @@ proof fn codes_are_short(groups: [Int], group_count: Int, width: Field) {
   claim gap_codes(groups, width, groups.size).size <= group_count + 1
 
   zeros_are_few(groups, group_count, width, groups.size)
-  prove 2 * groups.size * width <= groups.size << width by { cases width }
 }
 
 // A cell only rises past a confidence if it's in no listed group, and so doesn't have it.
@@ -96,7 +77,4 @@ proof fn adds_safe_layer(sent: [Listing], layer: Listing, table: Table, readings
   claim if layer.scale == 0 { is_exact(sent + [layer], table, readings) }
 
   found_cells_are_groups(table, sent.size, readings, readings.size)
-  prove every cell in 0..readings.size {
-    if table.confidence(readings[cell]) == sent.size { layer.lists(cell) }
-  }
 }

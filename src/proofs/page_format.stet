@@ -5,9 +5,6 @@ part of page_format
 pub proof fn holds_both(bytes: [u8], at: Int, first: [Int], second: [Int]) {
   claim holds_bits(bytes, at, first + second)
     == (holds_bits(bytes, at, first) and holds_bits(bytes, at + first.size, second))
-
-  prove every i in 0..first.size { (first + second)[i] == first[i] }
-  prove every i in 0..second.size { (first + second)[first.size + i] == second[i] }
 }
 
 proof fn reads_zero(bytes: [u8], at: Int, count: Int) {
@@ -23,13 +20,7 @@ proof fn reads_number(bytes: [u8], at: Int, number: Int, count: Int) {
   decreases count
   claim ((number >> count) << count) + number_at(bytes, at, count) == number
 
-  if count > 0 {
-    holds_both(bytes, at, [number % 2], number_bits(number / 2, count - 1))
-    reads_number(bytes, at + 1, number / 2, count - 1)
-    prove (number >> count) << count == 2 * (((number / 2) >> (count - 1)) << (count - 1)) by {
-      cases count
-    }
-  }
+  if count > 0 { reads_number(bytes, at + 1, number / 2, count - 1) }
 }
 
 pub proof fn skips_zeros(bytes: [u8], at: Int, count: Int) {
@@ -46,11 +37,7 @@ proof fn reads_code(bytes: [u8], at: Int, width: Int, next: Int, gap: Int) {
   claim read_code(bytes, at, width, next) == (next + gap, at + rice_code(gap, width).size)
 
   zeros = gap >> width
-  holds_both(bytes, at, zero_bits(zeros) + [1], number_bits(gap, width))
-  holds_both(bytes, at, zero_bits(zeros), [1])
-  prove every i in at..at + zeros { bit_at(bytes, i) == zero_bits(zeros)[i - at] }
   skips_zeros(bytes, at, zeros)
-  prove zeros_at(bytes, at) == zeros
   reads_number(bytes, at + zeros + 1, gap, width)
 }
 
@@ -76,10 +63,8 @@ proof fn reads_first_groups(
 
   if count > 0 {
     (earlier, gap) = (gap_codes(groups, width, count - 1), gap_before(groups, count - 1))
-    holds_both(bytes, at, earlier, rice_code(gap, width))
     reads_first_groups(bytes, at, width, group_count, groups, count - 1)
     reads_code(bytes, at + earlier.size, width, next_group(groups[..count - 1]), gap)
-    prove groups[..count - 1] + [groups[count - 1]] == groups[..count]
   }
 }
 
@@ -96,9 +81,7 @@ proof fn reads_layer(bytes: [u8], at: Int, group_count: Int, layer: Listing) {
     scale_bits + width_bits,
     gap_codes(layer.groups, layer.width, layer.groups.size),
   )
-  holds_both(bytes, at, scale_bits, width_bits)
   reads_number(bytes, at, layer.scale + 1, 5)
-  reads_number(bytes, at + 5, layer.width, 5)
   reads_first_groups(bytes, at + 10, layer.width, group_count, layer.groups, layer.groups.size)
 }
 
@@ -110,9 +93,7 @@ proof fn reads_first_layers(bytes: [u8], top: Int, cell_count: Int, layers: [Lis
 
   if layers.last() is some(last) {
     earlier = layers[..layers.size - 1]
-    holds_both(bytes, 0, all_layer_bits(earlier), layer_bits(last))
     reads_first_layers(bytes, top, cell_count, earlier)
     reads_layer(bytes, all_layer_bits(earlier).size, count_groups(cell_count, last.scale), last)
-    prove earlier + [last] == layers
   }
 }

@@ -38,25 +38,6 @@ proof fn counts_groups(cell_count: Size, scale: Scale) {
   claim count_groups(cell_count, scale) == cell_count.ceil_div(1 << scale)
   claim 0 <= count_groups(cell_count, scale) <= cell_count
   claim every cell in 0..cell_count { cell >> scale < count_groups(cell_count, scale) }
-
-  cases scale
-}
-
-proof fn group_has_cells(cell_count: Size, scale: Scale, group: Size) {
-  require cell_count <= max_cells, group < count_groups(cell_count, scale)
-  claim 0 <= group << scale < cell_count and group << scale < (group + 1) << scale <= 2 * max_cells
-  claim every cell in 0..cell_count {
-    (cell >> scale == group) == (group << scale <= cell < (group + 1) << scale)
-  }
-
-  cases scale
-}
-
-proof fn shift_grows(number: Int, width: Field) {
-  require number >= 0
-  claim number <= number << width <= number << 31
-
-  cases width
 }
 
 proof fn fields_match(word: u64, bytes: [u8], bit: Int) {
@@ -67,22 +48,12 @@ proof fn fields_match(word: u64, bytes: [u8], bit: Int) {
   low_bits.field_is_number(word, bytes, bit, 5, 5)
 }
 
-proof fn trailing_zeros_are_clear(word: u64) {
-  claim every k in 0..64 {
-    if k < word.trailing_zeros() { not has_bit(word, k) }
-  }
-
-  claim word.trailing_zeros() == 64 or has_bit(word, word.trailing_zeros())
-}
-
 proof fn skips_word_zeros(word: u64, bytes: [u8], bit: Size) {
   require is_word_at(word, bytes, bit), word.trailing_zeros() > max_zeros, bit <= 8 * bytes.size
 
   spec count = min(max_zeros, 8 * bytes.size - bit)
   claim zeros_at(bytes, bit) == count + zeros_at(bytes, bit + count)
 
-  trailing_zeros_are_clear(word)
-  prove every i in bit..bit + count { bit_at(bytes, i) == Int(has_bit(word, i - bit)) }
   page_format.skips_zeros(bytes, bit, count)
 }
 
@@ -94,9 +65,6 @@ proof fn word_has_code(word: u64, bytes: [u8], bit: Size, width: Field) {
   claim zeros_at(bytes, bit) == zeros
   claim number_at(bytes, bit + zeros + 1, width) == (word >> (zeros + 1)) & ((u64(1) << width) - 1)
 
-  trailing_zeros_are_clear(word)
-  prove every i in bit..bit + zeros + 1 { bit_at(bytes, i) == Int(has_bit(word, i - bit)) }
-  prove bit_at(bytes, bit + zeros) == 1
   page_format.skips_zeros(bytes, bit, zeros)
   low_bits.field_is_number(word, bytes, bit, zeros + 1, width)
 }
@@ -106,7 +74,6 @@ proof fn byte_is_zero(bytes: [u8], at: Size) {
   claim (bytes[at] == 0) == every i in 8 * at..8 * at + 8 { bit_at(bytes, i) == 0 }
 
   low_bits.byte_is_number(bytes, at)
-  prove every k in 0..8 { bit_at(bytes, 8 * at + k) == Int(bytes[at] >> k) % 2 }
 }
 
 proof fn padding_is_zero_bytes(word: u64, bytes: [u8], bit: Size) {
@@ -117,8 +84,5 @@ proof fn padding_is_zero_bytes(word: u64, bytes: [u8], bit: Size) {
 
   if is_padding(bytes, bit) {
     prove every at in first..bytes.size { bytes[at] == 0 } by { byte_is_zero(bytes, at) }
-  } else if word == 0 {
-    prove every i in bit..8 * first { bit_at(bytes, i) == Int(has_bit(word, i - bit)) }
-    prove every i in 8 * first..8 * bytes.size { bytes[i / 8] != 0 or bit_at(bytes, i) == 0 }
   }
 }

@@ -58,27 +58,14 @@ proof fn stores_bits(writer: Writer, before: [u8], after: [u8], word: u64, bits:
 
   low_bits.load_matches(after, at)
   number_has_bits(bits, count)
-  prove every i in 0..8 * at { bit_at(after, i) == bit_at(before, i) } by {
-    prove after[..at][i / 8] == before[..at][i / 8]
-  }
 
-  prove every i in 8 * at..start { bit_at(after, i) == bit_at(before, i) } by {
-    prove has_bit(word, i - 8 * at) == has_bit(writer.pending, i - 8 * at)
-  }
-
-  prove every i in start..start + count {
-    bit_at(after, i) == number_bits(bits, count)[i - start]
-  } by {
-    prove has_bit(word, i - 8 * at) == has_bit(bits, i - start)
-  }
+  prove every i in 8 * at..start { bit_at(after, i) == bit_at(before, i) }
 }
 
 proof fn adds_zeros(first: Size, more: Size) {
   require more <= 64
   claim zero_bits(first) + zero_bits(more) == zero_bits(first + more)
   claim number_bits(0, more) == zero_bits(more)
-
-  number_has_bits(0, more)
 }
 
 proof fn code_is_in_word(gap: u64, width: Field, zeros: Int) {
@@ -92,9 +79,6 @@ proof fn code_is_in_word(gap: u64, width: Field, zeros: Int) {
 
   number_has_bits(word, count)
   number_has_bits(gap, width)
-  prove every k in 0..zeros { not has_bit(word, k) }
-  prove has_bit(word, zeros)
-  prove every k in zeros + 1..count { has_bit(word, k) == has_bit(gap, k - zeros - 1) }
 }
 
 proof fn codes_only_grow(groups: [Int], width: Field, fewer: Int, more: Int) {
@@ -113,11 +97,4 @@ proof fn copies_and_pads(writer: Writer, bytes: [u8], room: [u8]) {
   require room[..used] == bytes[..used], every at in used..room.size { room[at] == 0 }
 
   claim holds_bits(room, 0, writer.written(bytes)) and is_padding(room, count)
-
-  prove every i in 0..8 * used { bit_at(room, i) == bit_at(bytes, i) } by {
-    prove room[..used][i / 8] == bytes[..used][i / 8]
-  }
-
-  prove every i in count..8 * used { bit_at(bytes, i) == 0 }
-  prove every i in 8 * used..8 * room.size { bit_at(room, i) == 0 }
 }
