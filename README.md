@@ -52,17 +52,37 @@ On one core, `pack` takes about 2 billion worn cells a second and `unpack` 4 bil
 stream. `train` holds one stage in memory, and takes about 140 million cells a second for each core.
 
 ## What's proved
-- Packing writes each cell's best guess exactly, at any allowance, and unpacking returns those bits
-  for any page that it accepts. That it accepts every page that was packed is only tested.
+These hold for every table, every page of up to 2^30 cells, and every allowance that has room for the
+guesses. They're proved of the tuned packer and unpacker themselves, in src/round_trip.stet.
+- **Every guess arrives exactly.** The unpacker accepts every page that the packer makes.
+- **Dropping detail never makes a cell look more certain.** No cell arrives with more confidence than
+  the table gives its reading, or with more certainty than its reading's band has.
+- **A page fits its allowance.** The size that's worked out for a layer is the size that's written,
+  and packing always ends without a panic.
+- **Detail isn't dropped silently.** If the packer reports a page as whole, every confidence arrives
+  exactly. It's always whole at an allowance of four times the page's bytes, plus five.
+
+Also:
+- The unpacker ends without a panic on any bytes, and accepts just the pages that follow the format,
+  as src/page_format.stet states it.
 - Every trained table has strictly increasing boundaries, and never gives a lower confidence a
   higher certainty for the same guess. A table in a file is checked for both as it's read.
+- A reading's guess and confidence are those of the band that it's in.
+- Looking up a stage in a coder gives that stage's table, with as many levels as `unpack` expects.
+
+The proofs stop at a page in memory, and assume that it arrives undamaged and that memory doesn't run
+out. Damage that still follows the format can change a guess or raise a confidence.
 
 ## What's only tested or checked at run time
-- **Dropping detail never raises a cell's confidence.** This is tested on generated pages at every
-  allowance, and against plain versions of the packer and the unpacker.
-- **A page fits its allowance.** The packer fills a buffer of just that size, and its bounds are
-  checked on every call. That the check never fails is tested.
-- **The boundaries are the best ones.** The dynamic program is tested against a search of every
-  choice on small inputs, and the best-guess boundary against generated rivals.
+- **The packer keeps as much detail as the format allows,** by blurring to the finest scale that
+  fits. It's compared with a plain packer on pages of up to about 33,000 cells, with bursts of
+  doubtful cells, and on single layers of every width and scale. That less room never gives a cell
+  more confidence than more room does is tested at every allowance, on pages of up to 800 cells.
+- **The boundaries are the best ones, and have fewer wrong guesses as confidence rises.** The levels
+  are compared with a search of every choice, on generated sides of up to 48 readings and on
+  simulated samples over the whole scale. NOTES.md has the one case in which they can be out of
+  order. The best-guess boundary is tested against generated rivals.
+- **The log odds follow the samples' counts.** They're worked out again for both kinds of sample.
 - **The reported loss is real.** A separate script works it out again from what `unpack` writes.
-- Reading files, and cutting a stream into pages, are only tested.
+- Reading and writing files, cutting a stream into pages, and which message a damaged page gets are
+  only tested. The sizes in a coder are checked as it's read, and again for each page.
