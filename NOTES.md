@@ -8,9 +8,10 @@
 - **Should the allowance move the boundaries?** The spec chooses boundaries and then packs, so here
   it doesn't. Under a tight allowance, boundaries chosen for that allowance could lose less.
 - **What if the samples support fewer levels than a table has?** Boundaries have to increase strictly,
-  so the table still gets them all. If no reading is left at which a cut keeps the wrong guesses in
-  order, as with stuck cells, a spare level may have a smaller share of them than the level outside
-  it. Their certainties are still in order. Refusing to train would be the other choice.
+  so the table still gets them all. If no reading up to the last cell is left at which a cut keeps
+  the wrong guesses in order, as with stuck cells, a spare level may have a smaller share of them
+  than the level outside it. Their certainties are still in order. The other choices are to refuse
+  to train, or to leave the top level empty, which would make every cell doubtful.
 
 ## Rules that must always hold
 1. Every cell's best-guess bit arrives exactly, however small the allowance.
