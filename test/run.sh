@@ -24,5 +24,11 @@ expect_exit 0 "$PROGRAM" simulate samples
 expect_exit 2 "$PROGRAM" simulate samples
 expect_text err 'exists'
 
+expect_exit 0 "$PROGRAM" train samples --out coder.json
+cp samples/3000.readings readings
+expect_exit 2 "$PROGRAM" pack coder.json --wear 3000 --out readings < readings
+expect_text err 'one of the inputs'
+cmp readings samples/3000.readings
+
 expect_exit 0 "$PROGRAM" --help
 expect_text out usage
