@@ -40,4 +40,5 @@
   stage, and has no checksum, so `unpack` only notices damage that breaks the format.
 - `pack` says on standard error how many pages dropped detail, and still exits with 0.
 - A page has at most 2^30 cells, and an allowance is at most the size of the page's fine readings.
-- `simulate` never replaces a file, and `--out` can't be one of the inputs.
+- `simulate` never replaces a file, and `--out` can't be one of the inputs, even one that's
+  redirected to standard input. What's behind a pipe can't be seen.

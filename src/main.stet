@@ -143,7 +143,13 @@ fn run_train(folder: Path, out: Path?, options: Train) {
 // Reads the coder for a command that turns `file` into `out`.
 fn load_coder(path: Path, file: Path?, out: Path?) -> Coder {
   refuse_to_overwrite(out, [path])
-  if file is some(input) { refuse_to_overwrite(out, [input]) }
+  if file is some(input) {
+    refuse_to_overwrite(out, [input])
+  } else if out is some(target) and io.stat(target)?.kind == :file {
+    // Only a file is replaced, so a terminal or /dev/null may be both the input and the output.
+    refuse_to_overwrite(out, ["/dev/stdin"])
+  }
+
   contents = io.read(path)
   json.decode<Coder>(contents) catch reason { fail Refusal.bad_coder(reason) }
 }
