@@ -20,7 +20,8 @@
 4. A packed page never takes more than its allowance.
 5. No other boundaries around the best guess would keep more evidence about the written bits, as
    long as a higher confidence has to mean fewer wrong guesses.
-6. The loss that's reported is the loss of pages that were really packed and unpacked.
+6. The loss that's reported is the loss of pages that were really packed and unpacked. Dropping
+   detail never makes it smaller than it is with no limit.
 
 ## Other rules that a user would notice
 - The best-guess boundary is the one with the fewest wrong guesses, and is the same at every size.
@@ -32,7 +33,8 @@
   go on the readings nearest the best-guess boundary that keep the wrong guesses in order, short of
   the last cell. If there are too few of those, the rest go next to that boundary.
 - The loss is measured on the training samples, so it's optimistic if they hold few wrong guesses.
-  A blurred page's confidence depends on neighboring cells, so on tiny samples it can be negative.
+  A blurred cell counts as its band's mix of zeros and ones, so a pattern in what was written, or
+  in where the wrong guesses fall, isn't taken for evidence.
 - Samples needn't fill their last page, which gets its share of the allowance. But `pack` and
   `unpack` refuse a partial page. `--out` is then left as it was, though standard output may already
   have the earlier pages.

@@ -26,10 +26,10 @@ page's bytes, guesses included). Part of its report, for two bits at 3000 cycles
 
     allowance  bits lost   share  pages cut
          4096     4094.9  100.0%    256/256
-         4160     1516.0   37.0%    256/256
-         4224      924.6   22.6%    256/256
-         4352      375.5    9.2%    256/256
-         4608      222.8    5.4%    256/256
+         4160     1522.4   37.2%    256/256
+         4224      921.2   22.5%    256/256
+         4352      373.4    9.1%    256/256
+         4608      222.0    5.4%    256/256
        * 5120      129.7    3.2%      0/256
 
 The guesses alone lose 4,095 bits of mutual information in a million cells, and 256 more bytes for
@@ -49,7 +49,7 @@ It exits with 1 if what's in a file is wrong, and with 2 for a wrong command lin
 can't be read or written.
 
 On one core, `pack` takes about 2 billion worn cells a second and `unpack` 4 billion, and both
-stream. `train` holds one stage in memory, and takes about 140 million cells a second for each core.
+stream. `train` holds one stage in memory, and takes about 80 million cells a second for each core.
 
 ## What's proved
 These hold for every table, every page of up to 2^30 cells, and every allowance that has room for the
@@ -83,6 +83,7 @@ out. Damage that still follows the format can change a guess or raise a confiden
   simulated samples over the whole scale. NOTES.md has the one case in which they can be out of
   order. The best-guess boundary is tested against generated rivals.
 - **The log odds follow the samples' counts.** They're worked out again for both kinds of sample.
-- **The reported loss is real.** A separate script works it out again from what `unpack` writes.
+- **The reported loss is real.** A separate script works it out again from what `unpack` writes. On
+  generated samples, it's always between the loss with no limit and that of the guesses alone.
 - Reading and writing files, cutting a stream into pages, and which message a damaged page gets are
   only tested. The sizes in a coder are checked as it's read, and again for each page.

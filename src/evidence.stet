@@ -22,10 +22,11 @@ pub fn Tally.plus(self, other: Tally) -> Tally {
   Tally { zeros: @zeros + other.zeros, ones: @ones + other.ones }
 }
 
-// Returns how many bits it would take to say what was written to all of the group's cells.
-pub fn Tally.unknown_bits(self) -> F64 {
-  if @zeros == 0 or @ones == 0 { return 0.0 }
-  (zeros, ones) = (F64(@zeros), F64(@ones))
+pub fn Tally.unknown_bits(self) -> F64 { unknown_bits_among(F64(@zeros), F64(@ones)) }
+
+// Returns how many bits it would take to say what was written to all of a group's cells.
+pub fn unknown_bits_among(zeros: F64, ones: F64) -> F64 {
+  if zeros == 0.0 or ones == 0.0 { return 0.0 }
 
   // log1p keeps the precision of the larger count's term when the other count is tiny.
   (zeros * (ones / zeros).log1p() + ones * (zeros / ones).log1p()) / F64(2).ln()

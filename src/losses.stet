@@ -3,24 +3,58 @@
 import masks
 import parallel
 import ./coders { PageBytes }
-import ./evidence { Samples, Tally }
+import ./evidence { Histogram }
 import ./pages { Packer }
 import ./round_trip
 import ./tables { Table }
 
-const cell_values = 8  // An unpacked cell is a byte from 0 to 7.
+const max_bands = 8
+const confidence_count = 4
 
-// `by_cell` tallies the written bits by the byte that the controller got for them.
+// How many of each band's cells arrived with each confidence.
+pub type Arrivals = [[Size; confidence_count]; max_bands]
+
+const no_arrivals: Arrivals = [[0; confidence_count]; max_bands]
+
 pub data Delivery {
-  by_cell: [Tally; cell_values] = [Tally {}; cell_values],
+  arrivals: Arrivals = no_arrivals,
   page_count: Size = 0,
   cut_count: Size = 0,  // pages that had to drop some detail
 }
 
 fn Delivery.add(edit self, other: Delivery) {
-  for value, edit tally in @by_cell { tally = tally.plus(other.by_cell[value]) }
+  for band, edit counts in @arrivals {
+    for confidence, edit count in counts { count += other.arrivals[band][confidence] }
+  }
+
   @page_count += other.page_count
   @cut_count += other.cut_count
+}
+
+// Returns the bits that the controller still doesn't know. `tallies` is the samples' histogram.
+//
+// A band's zeros and ones are shared out in proportion to where its cells arrived. Which of them
+// were blurred depends on their neighbors, so counting their own bits would credit the coder with
+// any pattern in what was written, though the fine readings get no credit for it.
+pub fn Delivery.unknown_bits(self, table: Table, tallies: Histogram) -> F64 {
+  var zeros = [0.0; 2 * confidence_count], ones = [0.0; 2 * confidence_count]
+  for band, (first, end) in table.band_ranges() {
+    tally = evidence.total(tallies[first..end])
+    if tally.cells() == 0 { continue }
+    for confidence, count in @arrivals[band] {
+      cell = pages.cell_byte(table.guess(u8(first)), confidence)
+      share = F64(count) / F64(tally.cells())
+      zeros[cell] += share * F64(tally.zeros)
+      ones[cell] += share * F64(tally.ones)
+    }
+  }
+
+  var unknown = 0.0
+  for cell in 0..zeros.size {
+    unknown += evidence.unknown_bits_among(zeros[cell], ones[cell])
+  }
+
+  unknown
 }
 
 // What one thread has delivered, and its scratch space.
@@ -35,74 +69,74 @@ const max_workers = 16
 
 // With no allowance, every page keeps all of its detail. If the samples end partway through a page,
 // that page gets its share of the allowance.
-pub fn deliver(
-  samples: Samples,
-  table: Table,
-  page_bytes: PageBytes,
-  allowance: Size?,
-) -> Delivery {
+pub fn deliver(readings: [u8], table: Table, page_bytes: PageBytes, allowance: Size?) -> Delivery {
   require allowance is not some(bytes) or bytes >= page_bytes
+  require readings.size % 8 == 0
 
-  byte_count = samples.written.size
+  byte_count = readings.size / 8
   parallel.fold(
     byte_count.ceil_div(page_bytes),
     max_workers,
     Worker { packer: Packer() },
     (edit worker, index) => {
       (start, end) = (index * page_bytes, min((index + 1) * page_bytes, byte_count))
-      page = Samples {
-        readings: samples.readings[8 * start..8 * end],
-        written: samples.written[start..end],
-      }
-
+      page = readings[8 * start..8 * end]
       share = allowance.map(bytes => bytes * (end - start) / page_bytes)
-      worker.deliver_page(page, table, share else pages.full_size(page.readings.size))
+      worker.deliver_page(page, table, share else pages.full_size(page.size))
     },
     (edit worker, take later) => worker.delivery.add(later.delivery),
   ).delivery
 }
 
-fn Worker.deliver_page(edit self, page: Samples, table: Table, allowance: Size) {
-  cell_count = page.readings.size
+fn Worker.deliver_page(edit self, readings: [u8], table: Table, allowance: Size) {
+  cell_count = readings.size
   @packed.grow_to(allowance, 0)
   @cells.grow_to(cell_count, 0)
 
   is_whole = round_trip.send(
     edit @packer,
     table,
-    page.readings,
+    readings,
     edit @packed[..allowance],
     edit @cells[..cell_count],
   )
 
-  by_cell = tally_cells(@cells[..cell_count], page.written)
-  @delivery.add(Delivery { by_cell, page_count: 1, cut_count: Int(not is_whole) })
+  arrivals = count_arrivals(table, readings, @cells[..cell_count])
+  @delivery.add(Delivery { arrivals, page_count: 1, cut_count: Int(not is_whole) })
 }
 
-// Nearly all cells have one of two values, so counting them one at a time would make each count
+// Nearly all cells are in one of two bands, so counting them one at a time would make each count
 // wait for the last. This counts the bits of a mask instead.
-simd fn tally_cells(cells: [u8], written: [u8]) -> [Tally; cell_values] {
-  require cells.size == 8 * written.size
+simd fn count_arrivals(table: Table, readings: [u8], cells: [u8]) -> Arrivals {
+  require cells.size == readings.size
 
-  var all = [0; cell_values], ones = [0; cell_values]
-  for word in 0..written.size / 8 {
-    (block, bits) = (cells[64 * word..64 * word + 64], written.load_le64(8 * word))
-    for value in 0..cell_values {
-      found = masks.bitmask_x64(k => block[k] == u8(value))
-      all[value] += found.count_ones()
-      ones[value] += (found & bits).count_ones()
+  var arrivals = no_arrivals
+  for word in 0..cells.size / 64 {
+    (sent, arrived) = (readings[64 * word..64 * word + 64], cells[64 * word..64 * word + 64])
+    var by_confidence = [u64(0); confidence_count]
+    for confidence, edit mask in by_confidence {
+      mask = masks.bitmask_x64(k => arrived[k] >> 1 == u8(confidence))
+    }
+
+    var remaining = u64.max_value()
+    for band in 0..=table.boundaries.size {
+      above = match table.boundaries.get(band) {
+        some(boundary) => masks.bitmask_x64(k => sent[k] >= u8(boundary))
+        none => 0
+      }
+
+      for confidence, mask in by_confidence {
+        arrivals[band][confidence] += (remaining & ~above & mask).count_ones()
+      }
+
+      remaining = above
     }
   }
 
-  for at in written.size / 8 * 64..cells.size {
-    all[cells[at]] += 1
-    ones[cells[at]] += Int((written[at / 8] >> (at % 8)) & 1)
+  for at in cells.size / 64 * 64..cells.size {
+    band = table.boundaries.partition_point(boundary => boundary <= readings[at])
+    arrivals[band][cells[at] >> 1] += 1
   }
 
-  var tallies = [Tally {}; cell_values]
-  for value, edit tally in tallies {
-    tally = Tally { zeros: all[value] - ones[value], ones: ones[value] }
-  }
-
-  tallies
+  arrivals
 }

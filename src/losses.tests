@@ -1,6 +1,8 @@
+import ./evidence { Samples }
 import ./simulation
 
-const table = Table(1, [110, 118, 125, 131, 137, 143, 150], [9, 5, 3, 1, 1, 3, 5, 9])
+const one_bit = Table(0, [120, 131, 140], [9, 1, 1, 9])
+const two_bits = Table(1, [110, 118, 125, 131, 137, 143, 150], [9, 5, 3, 1, 1, 3, 5, 9])
 
 type Few = Int where 1 <= it <= 40
 
@@ -10,35 +12,47 @@ test "a delivery matches a plain count, one page and one cell at a time" (
   page_bytes: Few,
   extra: Few,
 ) {
-  (readings, written) = simulation.simulate(20_000, byte_count, seed)
+  table = each(one_bit, two_bits)
+  (readings, _) = simulation.simulate(20_000, byte_count, seed)
   allowance = page_bytes + extra - 1
-  var expected = Delivery {}, packer = Packer(), cell = 0
+  var expected = Delivery {}, packer = Packer()
   for page in readings.chunks(8 * page_bytes) {
     var packed = List.filled(allowance * page.size / (8 * page_bytes), u8(0)), cells = copy page
     if not packer.pack(table, page, edit packed) { expected.cut_count += 1 }
     expected.page_count += 1
-    pages.unpack(packed, 3, edit cells)
-    for value in cells {
-      edit tally = expected.by_cell[value]
-      if (written[cell / 8] >> (cell % 8)) & 1 == 1 { tally.ones += 1 } else { tally.zeros += 1 }
-      cell += 1
+    pages.unpack(packed, table.top_confidence(), edit cells)
+    for at, cell in cells {
+      expected.arrivals[table.boundaries.count(boundary => boundary <= page[at])][cell / 2] += 1
     }
   }
 
-  expect deliver(Samples { readings, written }, table, page_bytes, allowance) == expected
+  expect deliver(readings, table, page_bytes, allowance) == expected
 }
 
 test "with no limit the controller gets the table's bands, and with no room only the guesses" {
   (readings, written) = simulation.simulate(20_000, 205, 1)
-  samples = Samples { readings, written }
-  tallies = evidence.histogram(samples)
+  tallies = evidence.histogram(Samples { readings, written })
+  bands = two_bits.band_ranges().map(((first, end)) => evidence.total(tallies[first..end]))
 
-  whole = deliver(samples, table, 50, none)
+  whole = deliver(readings, two_bits, 50, none)
   expect whole.page_count == 5 and whole.cut_count == 0
-  expect whole.by_cell[pages.cell_byte(1, 3)] == evidence.total(tallies[..110])
-  expect whole.by_cell[pages.cell_byte(0, 1)] == evidence.total(tallies[137..143])
+  expect whole.arrivals[0] == [0, 0, 0, evidence.total(tallies[..110]).cells()]
+  expect whole.arrivals[5] == [0, evidence.total(tallies[137..143]).cells(), 0, 0]
+  expect whole.unknown_bits(two_bits, tallies).is_near(evidence.unknown_bits(bands), 1e-9)
 
-  bare = deliver(samples, table, 50, 50)
+  bare = deliver(readings, two_bits, 50, 50)
   expect bare.cut_count == 5
-  expect bare.by_cell[..2] == [evidence.total(tallies[131..]), evidence.total(tallies[..131])]
+  sides = [evidence.total(tallies[131..]), evidence.total(tallies[..131])]
+  expect bare.unknown_bits(two_bits, tallies).is_near(evidence.unknown_bits(sides), 1e-9)
+}
+
+test "a blurred band's bits are shared out, worked by hand" {
+  var tallies = [evidence.Tally {}; evidence.reading_count], delivery = Delivery {}
+  tallies[0] = evidence.Tally { zeros: 8 }
+  tallies[125] = evidence.Tally { zeros: 1, ones: 1 }
+  delivery.arrivals[0] = [2, 6, 0, 0]
+  delivery.arrivals[1] = [2, 0, 0, 0]
+
+  // Three zeros and a one arrive doubtful, and the six that arrive confident are all zeros.
+  expect delivery.unknown_bits(one_bit, tallies).is_near(3.245112497836532, 1e-12)
 }

@@ -114,8 +114,7 @@ fn run_train(folder: Path, out: Path?, options: Train) {
   var stages = List<Stage>(), sections: List<Text> = [reports.legend]
   for wear in wears {
     (readings, written) = sample_files.load(folder, wear)
-    samples = Samples { readings, written }
-    tallies = evidence.histogram(samples)
+    tallies = evidence.histogram(Samples { readings, written })
 
     // The report compares both sizes of table, but only the coder's own has to be possible.
     var compared = List<Table>()
@@ -130,7 +129,7 @@ fn run_train(folder: Path, out: Path?, options: Train) {
       compared.push(table)
     }
 
-    sections.push(reports.describe_stage(wear, samples, tallies, compared, sizes))
+    sections.push(reports.describe_stage(wear, readings, tallies, compared, sizes))
   }
 
   if out is some(path) {

@@ -2,7 +2,7 @@
 
 import unicode
 import ./coders { Sizes }
-import ./evidence { Histogram, Samples, Wear, reading_count }
+import ./evidence { Histogram, Wear }
 import ./losses
 import ./tables { Table }
 
@@ -15,7 +15,7 @@ pub const legend = """
 // `tallies` is the samples' histogram, and the tables all make the same guess.
 pub fn describe_stage(
   wear: Wear,
-  samples: Samples,
+  readings: [u8],
   tallies: Histogram,
   tables: [Table],
   sizes: Sizes,
@@ -26,7 +26,7 @@ pub fn describe_stage(
   (below, above) = (evidence.total(tallies[..boundary]), evidence.total(tallies[boundary..]))
   wrong = below.wrong(low_bit) + above.wrong(1 - low_bit)
   baseline = Baseline {
-    cell_count: samples.readings.size,
+    cell_count: readings.size,
     fine: evidence.unknown_bits(tallies),
     guessed: evidence.unknown_bits([below, above]),
   }
@@ -36,7 +36,7 @@ pub fn describe_stage(
   for table in tables {
     text += if table.top_confidence() == 1 { "\nOne bit" } else { "\nTwo bits" }
     text += " of confidence\n{describe_table(table)}\n"
-    text += describe_losses(samples, table, sizes, baseline)
+    text += describe_losses(readings, tallies, table, sizes, baseline)
   }
 
   text
@@ -44,12 +44,11 @@ pub fn describe_stage(
 
 // Lists each band's readings, what's sent for them, and the odds that the guess is right.
 fn describe_table(table: Table) -> Text {
-  var rows: List<List<Text>> = [["readings", "guess", "confidence", "log odds"]], first = 0
-  for end in table.boundaries.map(boundary => Int(boundary)) + [reading_count] {
+  var rows: List<List<Text>> = [["readings", "guess", "confidence", "log odds"]]
+  for (first, end) in table.band_ranges() {
     (guess, confidence) = (table.guess(u8(first)), table.confidence(u8(first)))
     log_odds = F64(table.certainty(guess, confidence)) / 100.0
     rows.push(["{first}-{end - 1}", "{guess}", "{confidence}", log_odds.to_fixed(2)])
-    first = end
   }
 
   indented_table(rows)
@@ -58,11 +57,17 @@ fn describe_table(table: Table) -> Text {
 // The bits that stay unknown if the controller is sent the fine readings, or only the guesses.
 data Baseline { cell_count: Size, fine: F64, guessed: F64 }
 
-fn describe_losses(samples: Samples, table: Table, sizes: Sizes, baseline: Baseline) -> Text {
+fn describe_losses(
+  readings: [u8],
+  tallies: Histogram,
+  table: Table,
+  sizes: Sizes,
+  baseline: Baseline,
+) -> Text {
   var rows: List<List<Text>> = [["allowance", "bits lost", "share", "pages cut"]]
   for allowance in allowances_to_try(sizes) {
-    delivery = losses.deliver(samples, table, sizes.page_bytes, allowance)
-    lost = evidence.unknown_bits(delivery.by_cell) - baseline.fine
+    delivery = losses.deliver(readings, table, sizes.page_bytes, allowance)
+    lost = delivery.unknown_bits(table, tallies) - baseline.fine
     most = baseline.guessed - baseline.fine
     label = match allowance {
       some(bytes) => if bytes == sizes.allowance { "* {bytes}" } else { "{bytes}" }

@@ -1,9 +1,10 @@
 import random
+import ./evidence { Samples }
 import ./training
 
 // Returns the report's column of bits lost, from the smallest allowance to no limit.
 fn reported_losses(samples: Samples, table: Table, sizes: Sizes) -> List<F64> {
-  report = describe_stage(0, samples, evidence.histogram(samples), [table], sizes)
+  report = describe_stage(0, samples.readings, evidence.histogram(samples), [table], sizes)
   (_, some(rows)) = report.cut_text("pages cut\n") else panic("it has a table of losses")
   rows.lines().map(row => {
     [.., lost, _, _] = row.words().list() else panic("a row has four columns")

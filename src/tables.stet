@@ -59,6 +59,12 @@ pub fn Table.top_confidence(self) -> Confidence {
 
 pub fn Table.guess_boundary(self) -> Boundary { @boundaries[@top_confidence()] }
 
+// Returns the first reading of each band, and the one after its last.
+pub fn Table.band_ranges(self) -> List<(Int, Int)> {
+  edges: List<Int> = [0] + @boundaries.map(boundary => Int(boundary)) + [256]
+  List.filled_by(@boundaries.size + 1, band => (edges[band], edges[band + 1]))
+}
+
 // The band that a reading is in. The claims that use it say what the diagram at the top does.
 pub spec fn Table.band(self, reading: u8) -> Int {
   @boundaries.count(boundary => boundary <= reading)

@@ -28,6 +28,15 @@ def unknown_bits(seen, written):
     return sum(count * math.log2(totals[value] / count) for (value, _), count in pairs.items())
 
 
+# Each cell counts as its band's mix of zeros and ones, wherever it arrives.
+def delivered_unknown_bits(bands, cells, written):
+    sizes, bits, weights = Counter(bands), Counter(zip(bands, written)), Counter()
+    for (band, cell), count in Counter(zip(bands, cells)).items():
+        for bit in (0, 1):
+            weights[cell, bit] += count * bits[band, bit] / sizes[band]
+    return sum(level_bits((weights[cell, 0], weights[cell, 1])) for cell in set(cells))
+
+
 def band_and_cell(table, reading):
     band = bisect.bisect_right(table["boundaries"], reading)
     half = len(table["certainties"]) // 2
@@ -109,7 +118,11 @@ def check_stage(stage, allowance, reported_loss):
         assert cell % 2 == exact % 2, (wear, reading, cell)
         assert cell <= exact and certainty[cell] <= certainty[exact], (wear, reading, cell)
 
-    loss = 1e6 * (unknown_bits(cells, written) - unknown_bits(readings, written)) / len(cells)
+    unknown = delivered_unknown_bits([lookups[reading][0] for reading in readings], cells, written)
+    if all(cell == lookups[reading][1] for reading, cell in set(zip(readings, cells))):
+        assert abs(unknown - unknown_bits(cells, written)) <= 1e-6
+
+    loss = 1e6 * (unknown - unknown_bits(readings, written)) / len(cells)
     assert abs(loss - reported_loss) <= 0.051, (wear, loss, reported_loss)
 
 
