@@ -166,6 +166,19 @@ test "with no room for detail, pack says so and every cell arrives doubtful" wit
   })
 }
 
+test "pack doesn't say that it dropped detail if every cell arrives exactly" with scenarios {
+  with_tool(() => {
+    // No cell is doubtful, so the layer lists nothing, though it only fits at a coarser scale.
+    write_hand_stage("7")
+    expect run_command("train s -o coder --confidence-bits 1 --page-bytes 8").exit_code == 0
+    write_file("in", List.filled(64, u8(150)))
+    result = run_command("pack coder in --wear 7 -o packed")
+    expect run_command("unpack coder packed -o cells") == CommandResult {}
+    expect read_file_bytes("cells") == List.filled(64, u8(2))
+    expect result == CommandResult {}
+  })
+}
+
 test "pack and unpack refuse bad input, and leave the output as it was" with scenarios {
   with_tool(() => {
     write_hand_coder(3)
