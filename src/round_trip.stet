@@ -31,11 +31,10 @@ pub fn send(
       <= table.certainties[table.band(reading)]
   }
 
-  // No detail is dropped without saying so, or if there are four bits a cell and five bytes more.
-  claim if result {
-    every at, reading in readings { cells[at] / 2 == table.confidence(reading) }
-  }
+  // It says that detail was dropped just when some was.
+  claim result == every at, reading in readings { cells[at] / 2 == table.confidence(reading) }
 
+  // None is dropped if there are four bits a cell and five bytes more.
   claim if packed.size >= readings.size / 2 + 5 { result }
 
   is_whole = packer.pack(table, readings, edit packed)
