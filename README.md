@@ -59,8 +59,8 @@ guesses. They're proved of the tuned packer and unpacker themselves, in src/roun
   the table gives its reading, or with more certainty than its reading's band has.
 - **A page fits its allowance.** The size that's worked out for a layer is the size that's written,
   and packing always ends without a panic.
-- **Detail isn't dropped silently.** If the packer reports a page as whole, every confidence arrives
-  exactly. It's always whole at an allowance of four times the page's bytes, plus five.
+- **Detail isn't dropped silently.** The packer reports a page as cut just when some cell arrives
+  with less than its confidence. None does at an allowance of four times the page's bytes, plus five.
 
 Also:
 - The unpacker ends without a panic on any bytes, and accepts just the pages that follow the format,

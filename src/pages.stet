@@ -53,6 +53,13 @@ spec fn never_overstates(layers: [Listing], table: Table, readings: [u8]) -> Boo
   }
 }
 
+// Whether these layers give every cell just the confidence that the table does.
+spec fn keeps_all_detail(layers: [Listing], table: Table, readings: [u8]) -> Bool {
+  every cell in 0..readings.size {
+    confidence_after(layers, cell) == table.confidence(readings[cell])
+  }
+}
+
 // Whether none of these layers is blurred, and each cell rises as far as it should by them.
 spec fn is_exact(layers: [Listing], table: Table, readings: [u8]) -> Bool {
   (every layer in layers { layer.scale == 0 }) and every cell in 0..readings.size {
@@ -76,9 +83,7 @@ pub fn Packer.pack(edit self, table: Table, readings: [u8], edit packed: [u8]) -
 
   claim layers_in(packed, table.top_confidence(), readings.size) is some(layers)
     and never_overstates(layers, table, readings)
-    and (if result {
-      is_exact(layers, table, readings) and layers.size == table.top_confidence()
-    })
+    and result == keeps_all_detail(layers, table, readings)
 
   claim if packed.size >= full_size(readings.size) { result }
 
@@ -138,9 +143,7 @@ fn Packer.pack_layers(edit self, table: Table, readings: [u8], edit room: [u8]) 
   proved require readings.size <= max_cells
   claim read_layers(room, 0, table.top_confidence(), readings.size, []) is some(layers)
     and never_overstates(layers, table, readings)
-    and (if result {
-      is_exact(layers, table, readings) and layers.size == table.top_confidence()
-    })
+    and result == keeps_all_detail(layers, table, readings)
 
   claim if 8 * room.size >= 3 * longest_layer(readings.size) { result }
 
@@ -166,16 +169,22 @@ fn Packer.pack_layers(edit self, table: Table, readings: [u8], edit room: [u8]) 
     }
 
     fitted = fit_layer(edit @positions[..count + 1], 8 * room.size - writer.bit_count())
-    if fitted is some(layer) {
-      spec listing = layer.listing(@positions)
-      prove listing == layer.listing(@positions[..count + 1])
-      writer = write_layer(layer, @positions, writer, edit @layers)
-      proof adds_safe_layer(sent, listing, table, readings)
-      spec sent = sent + [listing]
+    layer = fitted else {
+      is_whole = none_above(table, confidence, readings)
+      break
     }
 
-    is_whole = fitted?.scale == 0
-    if not is_whole { break }
+    spec listing = layer.listing(@positions)
+    prove listing == layer.listing(@positions[..count + 1])
+    writer = write_layer(layer, @positions, writer, edit @layers)
+    proof adds_safe_layer(sent, listing, table, readings)
+    spec sent = sent + [listing]
+    if layer.scale > 0 {
+      groups = @positions[..layer.gap_count]
+      is_whole = blurs_nothing(table, confidence, readings, groups, layer.scale)
+        and none_above(table, confidence + 1, readings)
+      break
+    }
   }
 
   used = writer.bit_count().ceil_div(8)
@@ -184,6 +193,34 @@ fn Packer.pack_layers(edit self, table: Table, readings: [u8], edit room: [u8]) 
   proof copies_and_pads(writer, @layers, room)
   proof page_format.layers_read_back(room, table.top_confidence(), readings.size, sent)
   is_whole
+}
+
+// Whether the table gives none of these readings more than this confidence.
+fn none_above(table: Table, confidence: Confidence, readings: [u8]) -> Bool {
+  confidence >= table.top_confidence()
+    or readings.all(reading => table.confidence(reading) <= confidence)
+}
+
+// Whether every cell in these groups can be held at this confidence without losing any of its own.
+fn blurs_nothing(
+  table: Table,
+  confidence: Confidence,
+  readings: [u8],
+  groups: [u32],
+  scale: Scale,
+) -> Bool {
+  claim result == every cell in 0..readings.size {
+    if groups.any(group => group == cell >> scale) {
+      table.confidence(readings[cell]) <= confidence
+    }
+  }
+
+  for group in groups {
+    start = min(Int(group) << scale, readings.size)
+    if not none_above(table, confidence, readings[start..].first_items(1 << scale)) { return false }
+  }
+
+  true
 }
 
 // Those of the first `count` cells that the table gives this confidence, in order.

@@ -53,22 +53,26 @@ fn plain_codes(gaps: [Size], scale: Int) -> List<Int> {
   bits
 }
 
-// Returns a page's bits without the padding, and whether it has all of its detail.
-fn plain_bits(table: Table, readings: [u8], allowance: Size) -> (List<Int>, Bool) {
+// Returns a page's bits without the padding.
+fn plain_bits(table: Table, readings: [u8], allowance: Size) -> List<Int> {
   confidences = readings.map(reading => table.confidence(reading))
   var bits: List<Int> = readings.map(reading => table.guess(reading))
   for confidence in 0..table.top_confidence() {
     var scale = 0
     while bits.size + plain_layer(confidences, confidence, scale).size > 8 * allowance {
-      if 1 << scale >= readings.size { return (bits, false) }
+      if 1 << scale >= readings.size { return bits }
       scale += 1
     }
 
     bits.extend(plain_layer(confidences, confidence, scale))
-    if scale > 0 { return (bits, false) }
+    if scale > 0 { return bits }
   }
 
-  (bits, true)
+  bits
+}
+
+fn exact_cells(table: Table, readings: [u8]) -> List<u8> {
+  readings.map(reading => cell_byte(table.guess(reading), table.confidence(reading)))
 }
 
 fn bytes_of(bits: [Int], size: Size) -> List<u8> {
@@ -113,16 +117,18 @@ test "packing matches a plain version, with a packer that has been used" (
   expect packer.pack(before.table(), before.readings(), edit earlier)
 
   var page = List.filled(scene.page_bytes + room, u8(0xff))
-  is_whole = packer.pack(scene.table(), scene.readings(), edit page)
-  (bits, has_all_detail) = plain_bits(scene.table(), scene.readings(), page.size)
-  expect page == bytes_of(bits, page.size) and is_whole == has_all_detail
+  (table, readings) = (scene.table(), scene.readings())
+  is_whole = packer.pack(table, readings, edit page)
+  expect page == bytes_of(plain_bits(table, readings, page.size), page.size)
+  cells = plain_unpacked(page, table.top_confidence(), readings.size)
+  expect is_whole == (cells == exact_cells(table, readings))
 }
 
 test "a page whose cells all have one reading fits in the full size" {
   readings = List.filled(each(8, 64, 200), u8(each(0, 75, 85, 95, 100)))
   var page = List.filled(full_size(readings.size), u8(0)), packer = Packer()
   expect packer.pack(two_bits, readings, edit page)
-  expect page == bytes_of(plain_bits(two_bits, readings, page.size).0, page.size)
+  expect page == bytes_of(plain_bits(two_bits, readings, page.size), page.size)
 }
 
 fn unpacked(page: [u8], top: Confidence, cell_count: Size) -> List<u8> {
@@ -141,8 +147,8 @@ test "at every allowance the guesses are exact, and less room never adds confide
   scene: Scene,
 ) {
   (table, readings) = (scene.table(), scene.readings())
-  var roomier = readings.map(reading => cell_byte(table.guess(reading), table.confidence(reading)))
-  whole_size = plain_bits(table, readings, 1 << 20).0.size.ceil_div(8)
+  var roomier = exact_cells(table, readings)
+  whole_size = plain_bits(table, readings, 1 << 20).size.ceil_div(8)
   expect whole_size <= full_size(readings.size)
 
   for allowance in reverse scene.page_bytes..whole_size + 2 {
@@ -253,14 +259,19 @@ fn bursty_page(edit rng: random.Rng, table: Table, cell_count: Size) -> List<u8>
 fn expect_safe_transfer(table: Table, readings: [u8], allowance: Size) {
   var page = List.filled(allowance, u8(0xff)), packer = Packer()
   is_whole = packer.pack(table, readings, edit page)
-  (bits, has_all_detail) = plain_bits(table, readings, allowance)
-  expect page == bytes_of(bits, allowance) and is_whole == has_all_detail
+  expect page == bytes_of(plain_bits(table, readings, allowance), allowance)
 
   cells = unpacked(page, table.top_confidence(), readings.size)
   expect cells == plain_unpacked(page, table.top_confidence(), readings.size)
-  exact = readings.map(reading => cell_byte(table.guess(reading), table.confidence(reading)))
+  exact = exact_cells(table, readings)
   expect every at in 0..cells.size { cells[at] % 2 == exact[at] % 2 and cells[at] <= exact[at] }
-  if is_whole { expect cells == exact }
+  expect is_whole == (cells == exact)
+}
+
+test "a page that doesn't use every confidence can be whole without all of its layers" {
+  readings = List.filled(64, u8(each(100, 110, 120, 130)))
+  readings_with_doubt = [u8(100)] + readings[1..]
+  expect_safe_transfer(two_bits, each(readings, readings_with_doubt), each(8..=24))
 }
 
 test "a page of the ordinary size, with bursts of doubtful cells" (seed: u32, has_two_bits: Bool) {
