@@ -7,11 +7,28 @@
 - **What is a "size"?** It could be the bits of confidence or the allowance, so the report varies both.
 - **Should the allowance move the boundaries?** The spec chooses boundaries and then packs, so here
   it doesn't. Under a tight allowance, boundaries chosen for that allowance could lose less.
+- **Should the best-guess boundary be chosen for evidence too?** Here it makes the fewest wrong
+  guesses, and only the others are chosen for evidence. Choosing all seven together would lose
+  126.8 bits in place of 129.7 at wear 3000, and 2.6 in place of 2.9 at 1000, but could guess wrong
+  more often.
 - **What if the samples support fewer levels than a table has?** Boundaries have to increase strictly,
   so the table still gets them all. If no reading up to the last cell is left at which a cut keeps
   the wrong guesses in order, as with stuck cells, a spare level may have a smaller share of them
-  than the level outside it. Their certainties are still in order. The other choices are to refuse
-  to train, or to leave the top level empty, which would make every cell doubtful.
+  than the level outside it. Those levels are given the odds that they have together. At worst, when
+  a side's working cells are all within three readings of the boundary, the top level has only stuck
+  cells. One such level was wrong half the time with log odds of 7.4, the report called the table
+  lossless, and every page was cut. The other choices are to refuse to train, or to leave the top
+  level empty, which would make every cell doubtful.
+- **Should a cut page have odds of its own?** Here it doesn't, and `unpack` doesn't say which pages
+  were cut. The table's odds are then safe but too low, and the reported loss supposes a decoder that
+  knows better ones. At wear 3000 and 4352 bytes the report says 373 bits, while a decoder that took
+  the table's odds as they stand would lose 3,052.
+- **Do real pages have the samples' mix of zeros and ones?** Here they're taken to. Samples with 97%
+  ones put one best-guess boundary at 171 in place of 130, and shifted the odds with it. If the real
+  data is scrambled, training could weigh the two bits equally instead.
+- **Can a page be damaged in transfer?** Here it has no checksum, which would come out of its
+  allowance. A flipped guess is never noticed. Of 1,000 flipped bits in one page's layers, 998 were
+  refused, and 2 raised some cell's confidence.
 
 ## Rules that must always hold
 1. Every cell's best-guess bit arrives exactly, however small the allowance.
@@ -26,9 +43,11 @@
 ## Other rules that a user would notice
 - The best-guess boundary is the one with the fewest wrong guesses, and is the same at every size.
   The samples decide whether low readings mean 1 or 0. Of boundaries that tie, the middle one wins.
-- Training refuses a stage whose readings say nothing about its bits, or whose best-guess boundary
-  leaves a side fewer readings than levels. If only the other size lacks room, the report omits it.
-- Stuck cells far from the boundary get no level of their own, and lower the top level's certainty.
+- Training refuses a stage if no boundary guesses better than always guessing the same bit, or if the
+  best-guess boundary leaves a side fewer readings than levels. If only the other size lacks room,
+  the report omits it.
+- Stuck cells far from the boundary share the top level and lower its certainty, except in the worst
+  case above.
 - A reading that's in no sample goes with its more doubtful neighbor. Levels that would add nothing
   go on the readings nearest the best-guess boundary that keep the wrong guesses in order, short of
   the last cell. If there are too few of those, the rest go next to that boundary.

@@ -1,8 +1,9 @@
 # flashconf
 
 Squeezes a flash cell's fine reading into a best-guess bit and a bit or two of confidence. From
-readings paired with the bits that were written, it chooses the boundaries that keep the most
-evidence at each stage of wear, packs each page into a fixed allowance, and reports what's lost.
+readings paired with the bits that were written, it chooses for each stage of wear the boundary that
+guesses best, and the ones around it that keep the most evidence. It packs each page into a fixed
+allowance, and reports what's lost.
 
 Build it with `stet build -o flashconf`. Then:
 
@@ -74,15 +75,17 @@ The proofs stop at a page in memory, and assume that it arrives undamaged and th
 out. Damage that still follows the format can change a guess or raise a confidence.
 
 ## What's only tested or checked at run time
-- **The packer keeps as much detail as the format allows,** by blurring to the finest scale that
-  fits. It's compared with a plain packer on pages of up to about 33,000 cells, with bursts of
+- **The packer blurs no more than it has to, for its codes.** It takes a code's width from the mean
+  gap, which is nearly always the best, so now and then it cuts a page that another width would just
+  have fitted. It's compared with a plain packer on pages of up to about 33,000 cells, with bursts of
   doubtful cells, and on single layers of every width and scale. That less room never gives a cell
   more confidence than more room does is tested at every allowance, on pages of up to 800 cells.
-- **The boundaries are the best ones, and have fewer wrong guesses as confidence rises.** The levels
-  are compared with a search of every choice, on generated sides of up to 48 readings and on
-  simulated samples over the whole scale. NOTES.md has the one case in which they can be out of
-  order. The best-guess boundary is tested against generated rivals.
-- **The log odds follow the samples' counts.** They're worked out again for both kinds of sample.
+- **The levels are the best ones around the best guess, and have fewer wrong guesses as confidence
+  rises.** They're compared with a search of every choice, on generated sides of up to 48 readings
+  and on simulated samples over the whole scale. NOTES.md has the one case in which they can be out
+  of order. The best-guess boundary is tested against generated rivals.
+- **The log odds follow the samples' counts.** They're worked out again for both kinds of sample. A
+  level that's out of order shares its neighbors' odds, which can be far better than its own.
 - **The reported loss is real.** A separate script works it out again from what `unpack` writes. On
   generated samples, it's always between the loss with no limit and that of the guesses alone.
 - Reading and writing files, cutting a stream into pages, and which message a damaged page gets are
