@@ -1,15 +1,17 @@
 import random
 import ./evidence { Samples }
+import ./pages { Packer }
 import ./training
 
-// Returns the report's column of bits lost, from the smallest allowance to no limit.
-fn reported_losses(samples: Samples, table: Table, sizes: Sizes) -> List<F64> {
+// Returns a column of the report's losses, from the smallest allowance to no limit.
+fn reported(heading: Str, samples: Samples, table: Table, sizes: Sizes) -> List<F64> {
   report = describe_stage(0, samples.readings, evidence.histogram(samples), [table], sizes)
-  (_, some(rows)) = report.cut_text("pages cut\n") else panic("it has a table of losses")
-  rows.lines().map(row => {
-    [.., lost, _, _] = row.words().list() else panic("a row has four columns")
-    lost.to_float() else panic("a loss is a number")
-  })
+  lines = report.lines()
+  top = lines.find_where(line => line.contains(heading)) else panic("the column is missing")
+
+  // Each figure ends just where its heading does.
+  end = lines[top].cut_text(heading).0.size + heading.size
+  lines[top + 1..].map(row => row[..end].cut_last(' ').1?.to_float() else panic("it's a number"))
 }
 
 test "no allowance beats the fine readings, though all of the zeros were written first" {
@@ -23,7 +25,7 @@ test "no allowance beats the fine readings, though all of the zeros were written
 
   samples = Samples { readings, written }
   table = training.train(evidence.histogram(samples), 2)
-  lost = reported_losses(samples, table, Sizes { page_bytes: 4096, allowance: 5120 })
+  lost = reported("bits lost", samples, table, Sizes { page_bytes: 4096, allowance: 5120 })
   expect lost.min() == lost.last() and lost[lost.size - 1] > 0.0
 }
 
@@ -52,14 +54,22 @@ fn Scene.cells(self) -> List<(u8, u8)> {
   })
 }
 
-fn Scene.losses(self, cells: [(u8, u8)]) -> List<F64> {
+fn Scene.sizes(self) -> Sizes {
+  Sizes { page_bytes: @page_bytes, allowance: min(@page_bytes + @extra_bytes, 8 * @page_bytes) }
+}
+
+fn Scene.fixed_table(self) -> Table {
+  if @has_two_bits { two_bits } else { one_bit }
+}
+
+fn Scene.column(self, heading: Str, cells: [(u8, u8)], table: Table) -> List<F64> {
   var written = List.filled(@byte_count, u8(0))
   for at, cell in cells { written[at / 8] |= cell.1 << (at % 8) }
-  reported_losses(
-    Samples { readings: cells.map(cell => cell.0), written },
-    if @has_two_bits { two_bits } else { one_bit },
-    Sizes { page_bytes: @page_bytes, allowance: min(@page_bytes + @extra_bytes, 8 * @page_bytes) },
-  )
+  reported(heading, Samples { readings: cells.map(cell => cell.0), written }, table, @sizes())
+}
+
+fn Scene.losses(self, cells: [(u8, u8)]) -> List<F64> {
+  @column("bits lost", cells, @fixed_table())
 }
 
 test "dropping detail never gains evidence, and never loses more than the guesses alone" (
@@ -80,4 +90,72 @@ test "the losses are the same whichever of two cells that read alike was written
   }
 
   expect scene.losses(cells) == lost
+}
+
+fn histogram_of(cells: [(u8, u8)]) -> Histogram {
+  var tallies = [evidence.Tally {}; evidence.reading_count]
+  for (reading, bit) in cells {
+    if bit == 0 { tallies[reading].zeros += 1 } else { tallies[reading].ones += 1 }
+  }
+
+  tallies
+}
+
+// Packs and unpacks each page. With no limit, a page gets far more room than it can use.
+fn arriving(readings: [u8], table: Table, page_bytes: Size, allowance: Size?) -> List<u8> {
+  var arrived = List<u8>(), packer = Packer()
+  for page in readings.chunks(8 * page_bytes) {
+    room = (allowance else (16 * page_bytes)) * page.size / (8 * page_bytes)
+    var packed = List.filled(room, u8(0)), cells = copy page
+    _ = packer.pack(table, page, edit packed)
+    pages.unpack(packed, table.top_confidence(), edit cells)
+    arrived.extend(cells)
+  }
+
+  arrived
+}
+
+// A plain decoder, which looks up each cell that arrives and is charged for it, one at a time.
+fn decoder_loss(cells: [(u8, u8)], arrived: [u8], table: Table) -> F64 {
+  band_of = List.filled_by(256, reading => table.boundaries.count(boundary => boundary <= reading))
+  var by_reading = [[0.0; 2]; 256], by_band = [[0.0; 2]; 8]
+  for (reading, bit) in cells {
+    by_reading[reading][bit] += 1.0
+    by_band[band_of[reading]][bit] += 1.0
+  }
+
+  var lost = 0.0
+  for at, (reading, bit) in cells {
+    (guess, confidence) = (Int(arrived[at] % 2), Int(arrived[at] / 2))
+    log_odds = F64(table.certainty(guess, confidence)) / 100.0
+    (mix, fine) = (by_band[band_of[reading]], by_reading[reading])
+    lost += mix[guess] / mix.sum() * (1.0 + (-log_odds).exp()).log2()
+    lost += mix[1 - guess] / mix.sum() * (1.0 + log_odds.exp()).log2()
+    lost -= (fine.sum() / fine[bit]).log2()
+  }
+
+  1e6 * lost / F64(cells.size)
+}
+
+test "each row has what a decoder loses at the table's odds, which is never less than bits lost" (
+  scene: Scene,
+) {
+  cells = scene.cells()
+
+  // A trained table's odds fit the samples, so it comes nearest to the bits lost.
+  table = if each(true, false) {
+    training.train(histogram_of(cells), 1 + Int(scene.has_two_bits)) catch _ { return }
+  } else {
+    scene.fixed_table()
+  }
+
+  lost = scene.column("bits lost", cells, table)
+  at_odds = scene.column("at table's odds", cells, table)
+  allowances = allowances_to_try(scene.sizes())
+  expect at_odds.size == allowances.size
+  for row, allowance in allowances {
+    arrived = arriving(cells.map(cell => cell.0), table, scene.page_bytes, allowance)
+    expect (at_odds[row] - decoder_loss(cells, arrived, table)).abs() <= 0.0501
+    expect at_odds[row] >= lost[row]
+  }
 }

@@ -1,7 +1,7 @@
 #!/usr/bin/env python3
 # Checks the rules from outside, on a million cells at each stage: what `unpack` delivers is compared
-# with the saved tables, and its loss is worked out again and compared with the report. The tables
-# are compared with the samples' counts, and with a search for the best levels.
+# with the saved tables, and both losses are worked out again and compared with the report. The
+# tables are compared with the samples' counts, and with a search for the best levels.
 import bisect
 import functools
 import itertools
@@ -35,6 +35,16 @@ def delivered_unknown_bits(bands, cells, written):
         for bit in (0, 1):
             weights[cell, bit] += count * bits[band, bit] / sizes[band]
     return sum(level_bits((weights[cell, 0], weights[cell, 1])) for cell in set(cells))
+
+
+# What a decoder is charged for those cells, if it takes each one's certainty as it stands.
+def charged_bits(bands, cells, written, certainty):
+    sizes, bits, charged = Counter(bands), Counter(zip(bands, written)), 0
+    for (band, cell), count in Counter(zip(bands, cells)).items():
+        for bit in (0, 1):
+            log_odds = certainty[cell] / 100 * (1 if bit == cell % 2 else -1)
+            charged += count * bits[band, bit] / sizes[band] * math.log2(1 + math.exp(-log_odds))
+    return charged
 
 
 def band_and_cell(table, reading):
@@ -99,7 +109,7 @@ def check_table(table, readings, written):
     )
 
 
-def check_stage(stage, allowance, reported_loss):
+def check_stage(stage, allowance, reported_loss, reported_at_odds):
     wear, table = stage["wear"], stage["table"]
     assert table["boundaries"] == sorted(set(table["boundaries"]))
     readings = Path(f"samples/{wear}.readings").read_bytes()
@@ -118,12 +128,18 @@ def check_stage(stage, allowance, reported_loss):
         assert cell % 2 == exact % 2, (wear, reading, cell)
         assert cell <= exact and certainty[cell] <= certainty[exact], (wear, reading, cell)
 
-    unknown = delivered_unknown_bits([lookups[reading][0] for reading in readings], cells, written)
+    bands = [lookups[reading][0] for reading in readings]
+    unknown = delivered_unknown_bits(bands, cells, written)
     if all(cell == lookups[reading][1] for reading, cell in set(zip(readings, cells))):
         assert abs(unknown - unknown_bits(cells, written)) <= 1e-6
 
-    loss = 1e6 * (unknown - unknown_bits(readings, written)) / len(cells)
+    fine = unknown_bits(readings, written)
+    loss = 1e6 * (unknown - fine) / len(cells)
     assert abs(loss - reported_loss) <= 0.051, (wear, loss, reported_loss)
+
+    at_odds = 1e6 * (charged_bits(bands, cells, written, certainty) - fine) / len(cells)
+    assert abs(at_odds - reported_at_odds) <= 0.051, (wear, at_odds, reported_at_odds)
+    assert reported_at_odds >= reported_loss, (wear, reported_at_odds, reported_loss)
 
 
 run("simulate", "samples", "--bytes", PAGE_COUNT * PAGE_BYTES)
@@ -132,8 +148,8 @@ for bits, allowance in [(1, 4224), (2, 4608), (2, 8192)]:
     report = run("train", "samples", "--out", "coder.json", *options).decode()
 
     # Each stage has a starred row for one bit, and then one for two.
-    losses = re.findall(rf"\* {allowance} +(\S+)", report)[bits - 1 :: 2]
+    losses = re.findall(rf"\* {allowance} +(\S+) +\S+ +\S+ +(\S+)", report)[bits - 1 :: 2]
     stages = json.loads(Path("coder.json").read_text())["stages"]
     assert len(stages) == len(losses) == 4
-    for stage, loss in zip(stages, losses):
-        check_stage(stage, allowance, float(loss))
+    for stage, (loss, at_odds) in zip(stages, losses):
+        check_stage(stage, allowance, float(loss), float(at_odds))
