@@ -20,9 +20,7 @@
   lossless, and every page was cut. The other choices are to refuse to train, or to leave the top
   level empty, which would make every cell doubtful.
 - **Should a cut page have odds of its own?** Here it doesn't, and `unpack` doesn't say which pages
-  were cut. The table's odds are then safe but too low, and the reported loss supposes a decoder that
-  knows better ones. At wear 3000 and 4352 bytes the report says 373 bits, while a decoder that took
-  the table's odds as they stand would lose 3,052.
+  were cut. The table's odds are then safe but too low.
 - **Do real pages have the samples' mix of zeros and ones?** Here they're taken to. Samples with 97%
   ones put one best-guess boundary at 171 in place of 130, and shifted the odds with it. If the real
   data is scrambled, training could weigh the two bits equally instead.
@@ -37,8 +35,9 @@
 4. A packed page never takes more than its allowance.
 5. No other boundaries around the best guess would keep more evidence about the written bits, as
    long as a higher confidence has to mean fewer wrong guesses.
-6. The loss that's reported is the loss of pages that were really packed and unpacked. Dropping
-   detail never makes it smaller than it is with no limit.
+6. Both losses that are reported are those of pages that were really packed and unpacked. Dropping
+   detail never makes `bits lost` smaller than it is with no limit.
+7. In every row, the loss at the table's odds is never less than `bits lost`.
 
 ## Other rules that a user would notice
 - The best-guess boundary is the one with the fewest wrong guesses, and is the same at every size.
@@ -51,9 +50,9 @@
 - A reading that's in no sample goes with its more doubtful neighbor. Levels that would add nothing
   go on the readings nearest the best-guess boundary that keep the wrong guesses in order, short of
   the last cell. If there are too few of those, the rest go next to that boundary.
-- The loss is measured on the training samples, so it's optimistic if they hold few wrong guesses.
-  A blurred cell counts as its band's mix of zeros and ones, so a pattern in what was written, or
-  in where the wrong guesses fall, isn't taken for evidence.
+- The losses are measured on the training samples, so they're optimistic if they hold few wrong
+  guesses. In both, a blurred cell counts as its band's mix of zeros and ones, so a pattern in what
+  was written, or in where the wrong guesses fall, isn't taken for evidence.
 - Samples needn't fill their last page, which gets its share of the allowance. But `pack` and
   `unpack` refuse a partial page. `--out` is then left as it was, though standard output may already
   have the earlier pages.

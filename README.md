@@ -25,17 +25,26 @@ page's bytes, guesses included). Part of its report, for two bits at 3000 cycles
      140-147      0           2      5.66
      148-255      0           3     11.57
 
-    allowance  bits lost   share  pages cut
-         4096     4094.9  100.0%    256/256
-         4160     1522.4   37.2%    256/256
-         4224      921.2   22.5%    256/256
-         4352      373.4    9.1%    256/256
-         4608      222.0    5.4%    256/256
-       * 5120      129.7    3.2%      0/256
+    allowance  bits lost   share  pages cut  at table's odds
+         4096     4094.9  100.0%    256/256         531901.8
+         4160     1522.4   37.2%    256/256          62184.9
+         4224      921.2   22.5%    256/256           7195.1
+         4352      373.4    9.1%    256/256           3046.7
+         4608      222.0    5.4%    256/256            335.4
+       * 5120      129.7    3.2%      0/256            129.7
 
-The guesses alone lose 4,095 bits of mutual information in a million cells, and 256 more bytes for
-each page win back nine tenths of that. When the detail doesn't fit, the packer marks whole groups of
-cells as doubtful, or leaves out the higher confidences, so confidence only ever goes down.
+When the detail doesn't fit, the packer marks whole groups of cells as doubtful, or leaves out the
+higher confidences, so confidence only ever goes down.
+
+Both losses are in bits for each million cells. `bits lost` is mutual information, which supposes a
+decoder that knows the true odds of whatever arrives. If yours takes the table's log odds L as they
+stand, choose the allowance by `at table's odds`. That charges a cell log2(1 + e^-L) bits if its guess
+is right and log2(1 + e^L) if it's wrong, and takes away what the fine readings leave unknown. It's
+never less than `bits lost`, and can be far more than the guesses alone lose.
+
+Here the guesses alone lose 4,095 bits. With 256 more bytes for each page, `bits lost` wins back nine
+tenths of that, but a decoder at the table's odds wins back only a quarter of it. With 512 more, both
+win back over nine tenths.
 
 ## Files
 - **Samples** are a folder with two files for each stage, named by its cycles of wear.
@@ -86,7 +95,9 @@ out. Damage that still follows the format can change a guess or raise a confiden
   of order. The best-guess boundary is tested against generated rivals.
 - **The log odds follow the samples' counts.** They're worked out again for both kinds of sample. A
   level that's out of order shares its neighbors' odds, which can be far better than its own.
-- **The reported loss is real.** A separate script works it out again from what `unpack` writes. On
-  generated samples, it's always between the loss with no limit and that of the guesses alone.
+- **The reported losses are real.** A separate script works both out again from what `unpack` writes.
+  On generated samples, `bits lost` is always between the loss with no limit and that of the guesses
+  alone. In every row, `at table's odds` is what a plain decoder loses on the unpacked cells, and is
+  never less than `bits lost`.
 - Reading and writing files, cutting a stream into pages, and which message a damaged page gets are
   only tested. The sizes in a coder are checked as it's read, and again for each page.

@@ -31,30 +31,51 @@ fn Delivery.add(edit self, other: Delivery) {
   @cut_count += other.cut_count
 }
 
-// Returns the bits that the controller still doesn't know. `tallies` is the samples' histogram.
+// The cells that arrived with one guess and confidence, by the bit that was written to them.
+data Mix { zeros: F64 = 0.0, ones: F64 = 0.0 }
+
+// Returns a mix for each byte that a cell can arrive as. `tallies` is the samples' histogram.
 //
 // A band's zeros and ones are shared out in proportion to where its cells arrived. Which of them
 // were blurred depends on their neighbors, so counting their own bits would credit the coder with
 // any pattern in what was written, though the fine readings get no credit for it.
-pub fn Delivery.unknown_bits(self, table: Table, tallies: Histogram) -> F64 {
-  var zeros = [0.0; 2 * confidence_count], ones = [0.0; 2 * confidence_count]
+fn Delivery.mixes(self, table: Table, tallies: Histogram) -> [Mix; 2 * confidence_count] {
+  var mixes = [Mix {}; 2 * confidence_count]
   for band, (first, end) in table.band_ranges() {
     tally = evidence.total(tallies[first..end])
     if tally.cells() == 0 { continue }
     for confidence, count in @arrivals[band] {
-      cell = pages.cell_byte(table.guess(u8(first)), confidence)
+      edit mix = mixes[pages.cell_byte(table.guess(u8(first)), confidence)]
       share = F64(count) / F64(tally.cells())
-      zeros[cell] += share * F64(tally.zeros)
-      ones[cell] += share * F64(tally.ones)
+      mix.zeros += share * F64(tally.zeros)
+      mix.ones += share * F64(tally.ones)
     }
   }
 
+  mixes
+}
+
+// Returns the bits that are still unknown to a decoder that has the true odds of what arrives.
+pub fn Delivery.unknown_bits(self, table: Table, tallies: Histogram) -> F64 {
   var unknown = 0.0
-  for cell in 0..zeros.size {
-    unknown += evidence.unknown_bits_among(zeros[cell], ones[cell])
+  for mix in @mixes(table, tallies) { unknown += evidence.unknown_bits_among(mix.zeros, mix.ones) }
+  unknown
+}
+
+// Returns what the cells cost a decoder that takes the table's odds as they stand, in bits.
+pub fn Delivery.bits_at_odds(self, table: Table, tallies: Histogram) -> F64 {
+  mixes = @mixes(table, tallies)
+  var cost = 0.0
+  for guess in 0..=1 {
+    for confidence in 0..=table.top_confidence() {
+      mix = mixes[pages.cell_byte(guess, confidence)]
+      (right, wrong) = if guess == 0 { (mix.zeros, mix.ones) } else { (mix.ones, mix.zeros) }
+      log_odds = table.log_odds(guess, confidence)
+      cost += right * (-log_odds).exp().log1p() + wrong * log_odds.exp().log1p()
+    }
   }
 
-  unknown
+  cost / F64(2).ln()
 }
 
 // What one thread has delivered, and its scratch space.

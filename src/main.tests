@@ -97,7 +97,8 @@ test "the report, worked by hand" with scenarios {
   with_tool(() => {
     // The guesses are wrong for one cell in 8, and the fine readings narrow that to one in 4 of
     // half the cells. So the guesses lose H(1/8) - H(1/4) / 2 = 0.543564 - 0.405639 bits for each
-    // cell.
+    // cell. With every cell doubtful, the table's odds cost 0.517740 bits for a right guess and
+    // 1.729604 for a wrong one, which averages 0.669223.
     write_hand_stage("7")
     result = run_command("train s --page-bytes 2 --allowance 16")
     expect result.exit_code == 0 and result.stderr == ""
@@ -112,11 +113,11 @@ test "the report, worked by hand" with scenarios {
            100-149      0           0      0.84
            150-255      0           1      2.19
 
-          allowance  bits lost   share  pages cut
-                  2   137925.4  100.0%        1/1
-                  3   137925.4  100.0%        1/1
-               * 16        0.0    0.0%        0/1
-           no limit        0.0    0.0%        0/1
+          allowance  bits lost   share  pages cut  at table's odds
+                  2   137925.4  100.0%        1/1         263583.7
+                  3   137925.4  100.0%        1/1         263583.7
+               * 16        0.0    0.0%        0/1          81238.2
+           no limit        0.0    0.0%        0/1          81238.2
 
         Two bits of confidence
         """
@@ -131,7 +132,9 @@ test "the report leaves out a size that has no room, unless it's the coder's" wi
     expect run_command("train s") == refusal(1, "at wear 1, {Untrainable.no_room.message}")
     report = run_command("train s --confidence-bits 1").stdout
     expect report.contains("One bit") and not report.contains("Two bits")
-    expect report.ends_with("   no limit        0.0      -        0/1\n")
+
+    // Every guess is right, at log odds of 2.19, and so costs log2(1 + e^-2.19) bits.
+    expect report.ends_with("   no limit        0.0      -        0/1         153048.8\n")
   })
 }
 

@@ -9,6 +9,7 @@ import ./tables { Table }
 pub const legend = """
   Loss is measured against the fine readings, in bits for each million cells, and as a share of what
   the guesses alone would lose. A cut page dropped some detail. The coder's allowance has a *.
+  The last column is the bits lost by a decoder that takes the table's log odds as they stand.
 
   """
 
@@ -47,7 +48,7 @@ fn describe_table(table: Table) -> Text {
   var rows: List<List<Text>> = [["readings", "guess", "confidence", "log odds"]]
   for (first, end) in table.band_ranges() {
     (guess, confidence) = (table.guess(u8(first)), table.confidence(u8(first)))
-    log_odds = F64(table.certainty(guess, confidence)) / 100.0
+    log_odds = table.log_odds(guess, confidence)
     rows.push(["{first}-{end - 1}", "{guess}", "{confidence}", log_odds.to_fixed(2)])
   }
 
@@ -64,10 +65,11 @@ fn describe_losses(
   sizes: Sizes,
   baseline: Baseline,
 ) -> Text {
-  var rows: List<List<Text>> = [["allowance", "bits lost", "share", "pages cut"]]
+  var rows: List<List<Text>> = [["allowance", "bits lost", "share", "pages cut", "at table's odds"]]
   for allowance in allowances_to_try(sizes) {
     delivery = losses.deliver(readings, table, sizes.page_bytes, allowance)
     lost = delivery.unknown_bits(table, tallies) - baseline.fine
+    lost_at_odds = delivery.bits_at_odds(table, tallies) - baseline.fine
     most = baseline.guessed - baseline.fine
     label = match allowance {
       some(bytes) => if bytes == sizes.allowance { "* {bytes}" } else { "{bytes}" }
@@ -80,6 +82,7 @@ fn describe_losses(
       // If the guesses lose nothing but rounding error, there's nothing to take a share of.
       if most > 1e-9 * baseline.guessed { "{one_place(100.0 * lost / most)}%" } else { "-" },
       "{delivery.cut_count}/{delivery.page_count}",
+      one_place(1e6 * lost_at_odds / F64(baseline.cell_count)),
     ])
   }
 

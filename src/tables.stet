@@ -104,6 +104,12 @@ pub fn Table.certainty(self, guess: Bit, confidence: Confidence) -> Certainty {
   @certainties[if guess == @low_bit { top - confidence } else { top + 1 + confidence }]
 }
 
+pub fn Table.log_odds(self, guess: Bit, confidence: Confidence) -> F64 {
+  require confidence <= @top_confidence()
+
+  F64(@certainty(guess, confidence)) / 100.0
+}
+
 // With all of its detail, a cell gets the certainty of its own band.
 pub proof fn certainty_is_the_bands(table: Table, reading: u8) {
   claim table.certainty(table.guess(reading), table.confidence(reading))
