@@ -376,6 +376,111 @@ test "stuck cells are costed at their level's odds, and not at their own" with s
   })
 }
 
+fn warning(wear: Int) -> Text {
+  "flashconf: at wear {wear}, a higher confidence is wrong more often than a lower one\n"
+}
+
+test "train warns of a level of stuck cells, and still saves its table" with scenarios {
+  with_tool(() => {
+    write_small_stage("5")
+    write_stuck_stage("7")
+    report = """
+      Wear 5: 16 cells, 2 guessed wrong
+
+      One bit of confidence
+        readings  guess  confidence  log odds
+            0-97      1           1      2.19
+          98-109      1           0      0.84
+         110-121      0           0      0.84
+         122-255      0           1      2.19
+
+        allowance  bits lost   share  pages cut  at table's odds
+               32   137925.4  100.0%        1/1         263583.7
+               33   137925.4  100.0%        1/1         263583.7
+               34   137925.4  100.0%        1/1         263583.7
+               36   137925.4  100.0%        1/1         263583.7
+               40   137925.4  100.0%        1/1         263583.7
+               48   137925.4  100.0%        1/1         263583.7
+             * 80    78820.3   57.1%        1/1         172411.0
+         no limit        0.0    0.0%        0/1          81238.2
+
+      Two bits of confidence
+        readings  guess  confidence  log odds
+            0-97      1           3      2.19
+          98-107      1           2      0.84
+         108-108      1           1      0.84
+         109-109      1           0      0.84
+         110-110      0           0      0.84
+         111-111      0           1      0.84
+         112-121      0           2      0.84
+         122-255      0           3      2.19
+
+        allowance  bits lost   share  pages cut  at table's odds
+               32   137925.4  100.0%        1/1         263583.7
+               33   137925.4  100.0%        1/1         263583.7
+               34   137925.4  100.0%        1/1         263583.7
+               36   137925.4  100.0%        1/1         263583.7
+               40   137925.4  100.0%        1/1         263583.7
+               48   137925.4  100.0%        1/1         263583.7
+             * 80    78820.3   57.1%        1/1         263583.7
+         no limit        0.0    0.0%        0/1          81238.2
+
+      Wear 7: 256 cells, 8 guessed wrong
+
+      One bit of confidence
+        readings  guess  confidence  log odds
+           0-107      1           1      3.84
+         108-109      1           0      1.22
+         110-111      0           0      1.22
+         112-255      0           1      3.84
+
+        allowance  bits lost   share  pages cut  at table's odds
+               32   115492.7  100.0%        1/1         343081.6
+               33   115492.7  100.0%        1/1         343081.6
+               34   115492.7  100.0%        1/1         343081.6
+               36   113639.5   98.4%        1/1         273465.9
+               40   110432.5   95.6%        1/1         203850.1
+               48    85537.3   74.1%        0/1          86373.6
+             * 80    85537.3   74.1%        0/1          86373.6
+         no limit    85537.3   74.1%        0/1          86373.6
+
+      Two bits of confidence
+        readings  guess  confidence  log odds
+           0-106      1           3      3.83
+         107-107      1           2      3.83
+         108-108      1           1      1.46
+         109-109      1           0      0.51
+         110-110      0           0      0.51
+         111-111      0           1      1.46
+         112-112      0           2      3.83
+         113-255      0           3      3.83
+
+        allowance  bits lost   share  pages cut  at table's odds
+               32   115492.7  100.0%        1/1         616382.0
+               33   115492.7  100.0%        1/1         616382.0
+               34   114793.3   99.4%        1/1         533926.8
+               36   114440.2   99.1%        1/1         404316.6
+               40    95910.0   83.0%        1/1         280106.3
+               48    94481.9   81.8%        1/1         125531.6
+             * 80    83016.3   71.9%        1/1          84354.1
+         no limit        0.0    0.0%        0/1          84354.1
+
+      """
+
+    expect run_command("train s --page-bytes 32 --allowance 80 --out coder.json")
+      == CommandResult { stdout: legend + report, stderr: warning(7) }
+
+    expect run_command("pack coder.json s/7.readings --wear 7 --out packed")
+      == CommandResult { stderr: "flashconf: 1 of 1 pages dropped some detail\n" }
+    digits = "5544455455445354553424545442555445454554444554545544455443545554"
+      + "5454555444453504144545545445535454455554555414544455445454455544"
+      + "5454545445445434555452504555445455544154554454545545445244443554"
+      + "5254445444545254454554545025555444445554445455545454445454445554"
+    cells = digits.bytes.map(digit => digit - '0').into_text() else panic("they are ASCII")
+    expect run_command("unpack coder.json packed") == CommandResult { stdout: cells }
+  })
+}
+
 // Saves the hand-worked table as "coder", and two pages of its readings as "in".
 fn write_hand_coder(allowance: Int) {
   write_hand_stage("7")
