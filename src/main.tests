@@ -1,4 +1,5 @@
 // These tests run the real main on a simulated machine.
+import random
 import server/scenarios { CommandResult, read_file, read_file_bytes, run_command, write_file }
 
 fn with_tool(scene: fn()) { scenarios.run(main, autostart: false, scene) }
@@ -478,6 +479,65 @@ test "train warns of a level of stuck cells, and still saves its table" with sce
       + "5254445444545254454554545025555444445554445455545454445454445554"
     cells = digits.bytes.map(digit => digit - '0').into_text() else panic("they are ASCII")
     expect run_command("unpack coder.json packed") == CommandResult { stdout: cells }
+  })
+}
+
+// A few cells on a few readings, so that levels are often spare, empty or tied.
+data CoarseStage {
+  seed: u32,
+  byte_count: Int where 1 <= it <= 12,
+  reach: Int where 1 <= it <= 8,  // the readings on each side
+  low_bit: tables.Bit,
+}
+
+// Every other cell is written a 1. At most a quarter read on the wrong side, so it can be trained.
+fn CoarseStage.readings(self) -> List<u8> {
+  var rng = random.new(@seed)
+  List.filled_by(8 * @byte_count, cell => {
+    is_wrong = cell % 8 < 2 and rng.below(2) == 0
+    distance = rng.below(@reach)
+    u8(if (cell % 2 == @low_bit) != is_wrong { 99 - distance } else { 100 + distance })
+  })
+}
+
+// Counts the cells one at a time, by the guess and confidence that the table gives them.
+fn misleads(table: Table, readings: [u8]) -> Bool {
+  var cells = [[0; 4]; 2], wrong = [[0; 4]; 2]
+  for at, reading in readings {
+    (guess, confidence) = (table.guess(reading), table.confidence(reading))
+    cells[guess][confidence] += 1
+    if guess != at % 2 { wrong[guess][confidence] += 1 }
+  }
+
+  for guess in 0..2 {
+    seen = [0, 1, 2, 3].filter(confidence => cells[guess][confidence] > 0)
+    shares = seen.map(confidence => F64(wrong[guess][confidence]) / F64(cells[guess][confidence]))
+    if shares != shares.sorted_by(share => -share) { return true }
+  }
+
+  false
+}
+
+test "train warns of just the stages whose saved tables mislead, in order of wear" (
+  stages: [CoarseStage; 3],
+  bits: ConfidenceBits,
+) with scenarios {
+  with_tool(() => {
+    wears: [Wear; 3] = [9, 10, 200]
+    for at, stage in stages {
+      write_file("s/{wears[at]}.readings", stage.readings())
+      write_file("s/{wears[at]}.bits", List.filled(stage.byte_count, u8(0b1010_1010)))
+    }
+
+    result = run_command("train s -o coder --confidence-bits {bits}")
+    expect result.exit_code == 0
+    coder = json.decode<Coder>(read_file("coder") else panic("it was saved"))
+    var expected = ""
+    for at, stage in stages {
+      if misleads(coder.stages[at].table, stage.readings()) { expected += warning(wears[at]) }
+    }
+
+    expect result.stderr == expected
   })
 }
 
