@@ -11,14 +11,6 @@
   guesses, and only the others are chosen for evidence. Choosing all seven together would lose
   126.8 bits in place of 129.7 at wear 3000, and 2.6 in place of 2.9 at 1000, but could guess wrong
   more often.
-- **What if the samples support fewer levels than a table has?** Boundaries have to increase strictly,
-  so the table still gets them all. If no reading up to the last cell is left at which a cut keeps
-  the wrong guesses in order, as with stuck cells, a spare level may have a smaller share of them
-  than the level outside it. Those levels are given the odds that they have together. At worst, when
-  a side's working cells are all within three readings of the boundary, the top level has only stuck
-  cells. One such level was wrong half the time with log odds of 7.4, the report called the table
-  lossless, and every page was cut. The other choices are to refuse to train, or to leave the top
-  level empty, which would make every cell doubtful.
 - **Should a cut page have odds of its own?** Here it doesn't, and `unpack` doesn't say which pages
   were cut. The table's odds are then safe but too low.
 - **Do real pages have the samples' mix of zeros and ones?** Here they're taken to. Samples with 97%
@@ -34,10 +26,14 @@
 3. A table's boundaries are strictly increasing.
 4. A packed page never takes more than its allowance.
 5. No other boundaries around the best guess would keep more evidence about the written bits, as
-   long as a higher confidence has to mean fewer wrong guesses.
+   long as a higher confidence has to mean fewer wrong guesses. The exception is a table with more
+   levels than the samples support. It still gets them all, so a higher confidence may be wrong more
+   often than a lower one, which is what `train` warns of.
 6. Both losses that are reported are those of pages that were really packed and unpacked. Dropping
    detail never makes `bits lost` smaller than it is with no limit.
 7. In every row, the loss at the table's odds is never less than `bits lost`.
+8. `train` warns of a stage just when its table has a higher confidence that's wrong more often than
+   a lower one.
 
 ## Other rules that a user would notice
 - The best-guess boundary is the one with the fewest wrong guesses, and is the same at every size.
@@ -45,8 +41,11 @@
 - Training refuses a stage if no boundary guesses better than always guessing the same bit, or if the
   best-guess boundary leaves a side fewer readings than levels. If only the other size lacks room,
   the report omits it.
-- Stuck cells far from the boundary share the top level and lower its certainty, except in the worst
-  case above.
+- Stuck cells far from the boundary share the top level and lower its certainty, unless a side's
+  working cells are too near the boundary to reach that level. Stuck cells then have it to themselves.
+- The warning compares levels with the same guess, in the coder's own table. Equal shares of wrong
+  guesses and levels with no cells don't count. The warnings come before the coder and the report are
+  written, and a run that refuses some stage gives none.
 - A reading that's in no sample goes with its more doubtful neighbor. Levels that would add nothing
   go on the readings nearest the best-guess boundary that keep the wrong guesses in order, short of
   the last cell. If there are too few of those, the rest go next to that boundary.

@@ -46,6 +46,14 @@ Here the guesses alone lose 4,095 bits. With 256 more bytes for each page, `bits
 tenths of that, but a decoder at the table's odds wins back only a quarter of it. With 512 more, both
 win back over nine tenths.
 
+A table always gets all of its levels, even if the samples support fewer. With very coarse readings,
+the top level may hold only stuck cells, and have log odds far better than it deserves. `train` still
+saves such a table and exits with 0, but warns of each such stage on standard error:
+
+    flashconf: at wear 7, a higher confidence is wrong more often than a lower one
+
+`bits lost` can then be 0.0, so go by the last column, and try one bit of confidence or finer readings.
+
 ## Files
 - **Samples** are a folder with two files for each stage, named by its cycles of wear.
   `3000.readings` has a byte for each cell, and `3000.bits` has the written bits, lowest bit first.
@@ -91,8 +99,10 @@ out. Damage that still follows the format can change a guess or raise a confiden
   more confidence than more room does is tested at every allowance, on pages of up to 800 cells.
 - **The levels are the best ones around the best guess, and have fewer wrong guesses as confidence
   rises.** They're compared with a search of every choice, on generated sides of up to 48 readings
-  and on simulated samples over the whole scale. NOTES.md has the one case in which they can be out
-  of order. The best-guess boundary is tested against generated rivals.
+  and on simulated samples over the whole scale. They can only be out of order if the samples support
+  too few levels. The best-guess boundary is tested against generated rivals.
+- **`train` warns of just the stages whose levels are out of order.** Its warnings are compared with a
+  count of each cell by the saved tables, on generated samples of up to 96 cells.
 - **The log odds follow the samples' counts.** They're worked out again for both kinds of sample. A
   level that's out of order shares its neighbors' odds, which can be far better than its own.
 - **The reported losses are real.** A separate script works both out again from what `unpack` writes.

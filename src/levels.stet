@@ -137,6 +137,14 @@ fn with_spare_starts(take starts: List<Size>, level_count: Size, size: Size) -> 
   starts
 }
 
+// Whether no level has a larger share of wrong guesses than any level inside it. Comparing only
+// neighbors would miss two that have an empty level between them.
+pub fn are_in_order(levels: [Tally], guess: Bit) -> Bool {
+  every outer in 0..levels.size {
+    every inner in 0..outer { not is_more_doubtful(levels[outer], levels[inner], guess) }
+  }
+}
+
 // Returns the certainty of each level. A reading's wrong guesses are taken at its pool's rate, and
 // half a cell is added to each count, so that a level with no wrong guess isn't infinitely certain.
 pub fn certainties(side: [Tally], guess: Bit, starts: [Size]) -> List<Certainty> {

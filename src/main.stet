@@ -111,7 +111,7 @@ fn run_train(folder: Path, out: Path?, options: Train) {
   wears = sample_files.list_stages(folder)
   for wear in wears { refuse_to_overwrite(out, sample_files.paths(folder, wear)) }
 
-  var stages = List<Stage>(), sections: List<Text> = [reports.legend]
+  var stages = List<Stage>(), out_of_order = List<Wear>(), sections: List<Text> = [reports.legend]
   for wear in wears {
     (readings, written) = sample_files.load(folder, wear)
     tallies = evidence.histogram(Samples { readings, written })
@@ -125,11 +125,20 @@ fn run_train(folder: Path, out: Path?, options: Train) {
         continue
       }
 
-      if is_chosen { stages.push(Stage { wear, table }) }
+      if is_chosen {
+        stages.push(Stage { wear, table })
+        if not training.is_in_order(table, tallies) { out_of_order.push(wear) }
+      }
+
       compared.push(table)
     }
 
     sections.push(reports.describe_stage(wear, readings, tallies, compared, sizes))
+  }
+
+  // The warnings come first, since a closed pipe can end the run after the coder has been saved.
+  for wear in out_of_order {
+    Log.line("flashconf: at wear {wear}, a higher confidence is wrong more often than a lower one")
   }
 
   if out is some(path) {

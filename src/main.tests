@@ -482,6 +482,16 @@ test "train warns of a level of stuck cells, and still saves its table" with sce
   })
 }
 
+test "train warns without --out too, but not if it refuses another stage" with scenarios {
+  with_tool(() => {
+    write_stuck_stage("7")
+    expect run_command("train s").stderr == warning(7)
+    write_file("s/8.readings", "")
+    write_file("s/8.bits", "")
+    expect run_command("train s") == refusal(1, "at wear 8, {Untrainable.no_evidence.message}")
+  })
+}
+
 // A few cells on a few readings, so that levels are often spare, empty or tied.
 data CoarseStage {
   seed: u32,

@@ -29,6 +29,15 @@ pub fn train(tallies: Histogram, bits: ConfidenceBits) -> Table fails Untrainabl
   )
 }
 
+// Whether no confidence is wrong more often than a lower one with the same guess. A trained table
+// only fails this if the samples support fewer levels than it has to have.
+pub fn is_in_order(table: Table, tallies: Histogram) -> Bool {
+  bands = table.band_ranges().map(((first, end)) => evidence.total(tallies[first..end]))
+  middle = bands.size / 2
+  levels.are_in_order(bands[..middle].reversed(), table.low_bit)
+    and levels.are_in_order(bands[middle..], 1 - table.low_bit)
+}
+
 // Turns each side's distances into readings. Both sides start at `middle`, which appears once.
 fn boundaries_around(middle: Boundary, below: [Size], above: [Size]) -> List<Boundary> {
   proved require levels.are_starts(below, middle), levels.are_starts(above, reading_count - middle)

@@ -39,6 +39,25 @@ test "boundaries may reach the ends of the scale" {
   expect train(histogram_of([(253, 9, 0), (254, 0, 9)]), 1).boundaries == [253, 254, 255]
 }
 
+test "a table is out of order only if a level is strictly worse than a lower one on its side" {
+  table = Table(1, [97, 98, 99, 100, 101, 102, 103], [9, 9, 9, 9, 9, 9, 9, 9])
+
+  // Equal shares are in order, and the two guesses aren't compared with each other.
+  expect is_in_order(table, histogram_of([(100, 3, 1), (101, 6, 2), (255, 9, 3)]))
+  expect is_in_order(table, histogram_of([(0, 1, 2), (100, 9, 0)]))
+
+  // An empty level doesn't count, and doesn't hide the levels on either side of it.
+  expect is_in_order(table, histogram_of([(102, 3, 1)]))
+  expect not is_in_order(table, histogram_of([(100, 4, 1), (255, 3, 1)]))
+  expect not is_in_order(table, histogram_of([(98, 1, 4), (0, 1, 3)]))
+
+  // These shares are too close for a float to tell apart.
+  var tallies = histogram_of([])
+  tallies[100] = Tally { zeros: (1 << 54) + 1, ones: 1 << 52 }
+  tallies[101] = Tally { zeros: 1 << 54, ones: 1 << 52 }
+  expect not is_in_order(table, tallies)
+}
+
 fn wrong_guesses(tallies: Histogram, guess: fn(u8) -> Int) -> Int {
   var wrong = 0
   for reading, tally in tallies {
