@@ -1,24 +1,7 @@
 # Notes
 
 ## Open questions about the spec
-- **How fine is a reading?** The spec doesn't say. Here it's one byte, and a cell stores one bit.
-- **What is the "page coder" that's output?** Here it's a file of tables and sizes, which the `pack`
-  and `unpack` commands run. No source code for a controller is generated.
-- **What is a "size"?** It could be the bits of confidence or the allowance, so the report varies both.
-- **Should the allowance move the boundaries?** The spec chooses boundaries and then packs, so here
-  it doesn't. Under a tight allowance, boundaries chosen for that allowance could lose less.
-- **Should the best-guess boundary be chosen for evidence too?** Here it makes the fewest wrong
-  guesses, and only the others are chosen for evidence. Choosing all seven together would lose
-  126.8 bits in place of 129.7 at wear 3000, and 2.6 in place of 2.9 at 1000, but could guess wrong
-  more often.
-- **Should a cut page have odds of its own?** Here it doesn't, and `unpack` doesn't say which pages
-  were cut. The table's odds are then safe but too low.
-- **Do real pages have the samples' mix of zeros and ones?** Here they're taken to. Samples with 97%
-  ones put one best-guess boundary at 171 in place of 130, and shifted the odds with it. If the real
-  data is scrambled, training could weigh the two bits equally instead.
-- **Can a page be damaged in transfer?** Here it has no checksum, which would come out of its
-  allowance. A flipped guess is never noticed. Of 1,000 flipped bits in one page's layers, 998 were
-  refused, and 2 raised some cell's confidence.
+None.
 
 ## Rules that must always hold
 1. Every cell's best-guess bit arrives exactly, however small the allowance.
@@ -36,8 +19,8 @@
    a lower one.
 
 ## Other rules that a user would notice
-- The best-guess boundary is the one with the fewest wrong guesses, and is the same at every size.
-  The samples decide whether low readings mean 1 or 0. Of boundaries that tie, the middle one wins.
+- The best-guess boundary is the same at every size. The samples decide whether low readings mean 1
+  or 0. Of boundaries that tie for the fewest wrong guesses, the middle one wins.
 - Training refuses a stage if no boundary guesses better than always guessing the same bit, or if the
   best-guess boundary leaves a side fewer readings than levels. If only the other size lacks room,
   the report omits it.
@@ -56,7 +39,7 @@
   `unpack` refuse a partial page. `--out` is then left as it was, though standard output may already
   have the earlier pages.
 - `pack` needs a stage that was trained, and doesn't interpolate. A packed page doesn't record its
-  stage, and has no checksum, so `unpack` only notices damage that breaks the format.
+  stage.
 - `pack` says on standard error how many pages dropped detail, and still exits with 0.
 - A page has at most 2^30 cells, and an allowance is at most the size of the page's fine readings.
 - `simulate` never replaces a file, and `--out` can't be one of the inputs, even one that's

@@ -54,6 +54,20 @@ saves such a table and exits with 0, but warns of each such stage on standard er
 
 `bits lost` can then be 0.0, so go by the last column, and try one bit of confidence or finer readings.
 
+## Limits
+- **A reading is one byte, and a cell stores one bit.** The page coder is a JSON file that `pack` and
+  `unpack` run, and isn't source code for a controller. A size is both the bits of confidence and the
+  allowance, so the report varies both.
+- **The best-guess boundary is the one with the fewest wrong guesses.** Only the others are chosen for
+  evidence, though choosing them all together could keep a little more.
+- **The allowance doesn't move the boundaries.** Under a tight one, other boundaries could lose less.
+- **A cut page has no odds of its own,** since a doubtful cell would then look more certain. `unpack`
+  doesn't say which pages were cut, and the last column includes what their lowered odds cost.
+- **The samples are taken to have the real data's mix of zeros and ones.** Another mix shifts the
+  best-guess boundary and the odds.
+- **Pages have no checksum.** That's the link's job. `unpack` only notices damage that breaks the
+  format, so it never notices a flipped guess.
+
 ## Files
 - **Samples** are a folder with two files for each stage, named by its cycles of wear.
   `3000.readings` has a byte for each cell, and `3000.bits` has the written bits, lowest bit first.
