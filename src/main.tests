@@ -497,6 +497,7 @@ data CoarseStage {
   seed: u32,
   byte_count: Int where 1 <= it <= 12,
   reach: Int where 1 <= it <= 8,  // the readings on each side
+  has_gaps: Bool,                 // whether every other reading is left without cells
   low_bit: tables.Bit,
 }
 
@@ -505,7 +506,7 @@ fn CoarseStage.readings(self) -> List<u8> {
   var rng = random.new(@seed)
   List.filled_by(8 * @byte_count, cell => {
     is_wrong = cell % 8 < 2 and rng.below(2) == 0
-    distance = rng.below(@reach)
+    distance = rng.below(@reach) << Int(@has_gaps)
     u8(if (cell % 2 == @low_bit) != is_wrong { 99 - distance } else { 100 + distance })
   })
 }
