@@ -11,12 +11,24 @@ None.
 5. No other boundaries around the best guess would keep more evidence about the written bits, as
    long as a higher confidence has to mean fewer wrong guesses. The exception is a table with more
    levels than the samples support. It still gets them all, so a higher confidence may be wrong more
-   often than a lower one, which is what `train` warns of.
+   often than a lower one, which is what `train` warns of. A table that `--fit` put in the plain
+   one's place needn't keep the most evidence, but one that it kept still does.
 6. Both losses that are reported are those of pages that were really packed and unpacked. Dropping
    detail never makes `bits lost` smaller than it is with no limit.
 7. In every row, the loss at the table's odds is never less than `bits lost`.
-8. `train` warns of a stage just when its table has a higher confidence that's wrong more often than
-   a lower one.
+8. `train` warns of a stage just when the table that it saves has a higher confidence that's wrong
+   more often than a lower one.
+9. `--fit` keeps a plain table that cuts no page of the samples, and replaces one only by a rival
+   that loses less. A rival has the same size and best guess, and its log odds follow the same rule.
+   The loss is the `at table's odds` figure, on the samples and at the coder's allowance.
+10. If the plain table cuts a page, the one that `--fit` chooses loses no more than the widest rival,
+    and moving any one boundary but the best guess's wouldn't lower its loss by 0.1. A replacement's
+    boundaries are as far from the best guess as they can be with each sampled reading in its band.
+11. The same samples and options always give the same coder.
+12. On the training samples, `check` gives just the figures that `train` gave for the coder's tables.
+    It trains nothing, writes no file and gives no warning, and a refused run prints no report.
+
+Rules 1 to 4 hold for fitted tables too.
 
 ## Other rules that a user would notice
 - The best-guess boundary is the same at every size. The samples decide whether low readings mean 1
@@ -29,12 +41,16 @@ None.
 - The warning compares levels with the same guess, in the coder's own table. Equal shares of wrong
   guesses and levels with no cells don't count. The warnings come before the coder and the report are
   written, and a run that refuses some stage gives none.
-- A reading that's in no sample goes with its more doubtful neighbor. Levels that would add nothing
-  go on the readings nearest the best-guess boundary that keep the wrong guesses in order, short of
-  the last cell. If there are too few of those, the rest go next to that boundary.
-- The losses are measured on the training samples, so they're optimistic if they hold few wrong
+- A reading that's in no sample goes with its more doubtful neighbor. In a plain table, levels that
+  would add nothing go on the readings nearest the best-guess boundary that keep the wrong guesses in
+  order, short of the last cell. If there are too few of those, the rest go next to that boundary.
+- `--fit` compares losses as they're printed, to a tenth. So a rival that would show the same figure
+  doesn't replace the plain table.
+- `train` measures the losses on the training samples, so they're optimistic if they hold few wrong
   guesses. In both, a blurred cell counts as its band's mix of zeros and ones, so a pattern in what
   was written, or in where the wrong guesses fall, isn't taken for evidence.
+- `check` reads the coder first, and then the stages in order of wear, and reports the first fault.
+  Its wrong guesses and shares go by the saved best guess, even where another would do better.
 - Samples needn't fill their last page, which gets its share of the allowance. But `pack` and
   `unpack` refuse a partial page. `--out` is then left as it was, though standard output may already
   have the earlier pages.
