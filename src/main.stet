@@ -15,10 +15,11 @@ import ./transfer
 
 // Squeezes fine flash readings into a best-guess bit and a bit or two of confidence.
 type Command =
-  | simulate(folder: cli.File, Simulate)  // make samples from a simple model of worn cells
-  | train(folder: cli.File, Train)        // choose boundaries for samples, and report the loss
-  | pack(Pack)                            // pack pages of fine readings
-  | unpack(Unpack)                        // turn packed pages into a byte for each cell
+  | simulate(folder: cli.File, Simulate)      // make samples from a simple model of worn cells
+  | train(folder: cli.File, Train)            // choose boundaries for samples, and report the loss
+  | check(coder: cli.File, folder: cli.File)  // report a saved coder's loss on other samples
+  | pack(Pack)                                // pack pages of fine readings
+  | unpack(Unpack)                            // turn packed pages into a byte for each cell
 
 data Simulate {
   wear: List<Wear>,                // a stage to make (default: 1000, 3000, 6000 and 10000)
@@ -64,6 +65,7 @@ type Refusal =
   | untrainable(Wear, Untrainable)
   | bad_coder(json.Error)
   | no_such_stage(Wear, known: List<Wear>)
+  | no_cells(Wear)
   | output_is_input
 
 Refusal is Shown {
@@ -72,6 +74,7 @@ Refusal is Shown {
       :untrainable(wear, reason) => "at wear {wear}, {reason.message}"
       :bad_coder(reason) => "the coder isn't valid: {reason}"
       :no_such_stage(wear, known) => "the coder has no table for wear {wear}, only for {known}"
+      :no_cells(wear) => "at wear {wear}, the samples have no cells"
       :output_is_input => "--out is one of the inputs"
     }
   }
@@ -148,6 +151,34 @@ fn run_train(folder: Path, out: Path?, options: Train) {
   io.with_stdout(add => add(sections.join("\n")))
 }
 
+fn read_coder(path: Path) -> Coder {
+  contents = io.read(path)
+  json.decode<Coder>(contents) catch reason { fail Refusal.bad_coder(reason) }
+}
+
+fn saved_table(coder: Coder, wear: Wear) -> Table {
+  coder.table_for(wear) else fail Refusal.no_such_stage(wear, coder.stages.map(stage => stage.wear))
+}
+
+fn run_check(coder_path: Path, folder: Path) {
+  // It only reads files, and it trains nothing.
+  claim never uses files except [files.read]
+  claim training.train never called
+
+  coder = read_coder(coder_path)
+  var sections: List<Text> = [reports.legend]
+  for wear in sample_files.list_stages(folder) {
+    table = saved_table(coder, wear)
+    (readings, written) = sample_files.load(folder, wear)
+    if readings.is_empty() { fail Refusal.no_cells(wear) }
+
+    tallies = evidence.histogram(Samples { readings, written })
+    sections.push(reports.describe_stage(wear, readings, tallies, [table], coder.sizes))
+  }
+
+  io.with_stdout(add => add(sections.join("\n")))
+}
+
 // Reads the coder for a command that turns `file` into `out`.
 fn load_coder(path: Path, file: Path?, out: Path?) -> Coder {
   refuse_to_overwrite(out, [path])
@@ -158,15 +189,13 @@ fn load_coder(path: Path, file: Path?, out: Path?) -> Coder {
     refuse_to_overwrite(out, ["/dev/stdin"])
   }
 
-  contents = io.read(path)
-  json.decode<Coder>(contents) catch reason { fail Refusal.bad_coder(reason) }
+  read_coder(path)
 }
 
 fn run_pack(options: Pack) {
   (file, out) = (options.file?.path(), options.out?.path())
   coder = load_coder(options.coder.path(), file, out)
-  table = coder.table_for(options.wear)
-    else fail Refusal.no_such_stage(options.wear, coder.stages.map(stage => stage.wear))
+  table = saved_table(coder, options.wear)
 
   var input = io.reader_or_stdin(file), summary = transfer.Summary {}
   io.save_or_print(out, add => summary = transfer.pack(edit input, table, coder.sizes, add))
@@ -189,6 +218,7 @@ fn run(command: Command) {
   match command {
     :simulate(folder, options) => run_simulate(folder.path(), options)
     :train(folder, options) => run_train(folder.path(), options.out?.path(), options)
+    :check(coder, folder) => run_check(coder.path(), folder.path())
     :pack(options) => run_pack(options)
     :unpack(options) => run_unpack(options)
   }
