@@ -21,11 +21,23 @@ pub fn train(tallies: Histogram, bits: ConfidenceBits) -> Table fails Untrainabl
   // Once the guess is fixed, the two sides don't affect each other.
   starts_below = levels.choose_starts(below, low_bit, level_count)
   starts_above = levels.choose_starts(above, 1 - low_bit, level_count)
+  table_with(tallies, low_bit, boundaries_around(boundary, starts_below, starts_above))
+}
+
+// Returns the table with these boundaries, whose log odds come from the cells in its bands.
+pub fn table_with(tallies: Histogram, low_bit: Bit, boundaries: [Boundary]) -> Table {
+  require boundaries.size == 3 or boundaries.size == 7, tables.is_strictly_increasing(boundaries)
+  claim result.low_bit == low_bit and result.boundaries == boundaries
+
+  top = boundaries.size / 2
+  middle = boundaries[top]
+  starts_below = List.filled_by(top + 1, level => Size(middle - boundaries[top - level]))
+  starts_above = List.filled_by(top + 1, level => Size(boundaries[top + level] - middle))
   Table(
     low_bit,
-    boundaries_around(boundary, starts_below, starts_above),
-    levels.certainties(below, low_bit, starts_below).reversed()
-      + levels.certainties(above, 1 - low_bit, starts_above),
+    boundaries,
+    levels.certainties(tallies[..middle].reversed(), low_bit, starts_below).reversed()
+      + levels.certainties(tallies[middle..], 1 - low_bit, starts_above),
   )
 }
 

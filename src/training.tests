@@ -21,6 +21,15 @@ test "a table, worked by hand" {
   expect train(tallies, 1) == Table(1, [98, 100, 101], [921, 40, 40, 811])
 }
 
+test "any boundaries get their log odds by the same rule" {
+  tallies = histogram_of([(97, 0, 5000), (99, 45, 55), (100, 60, 40), (102, 4010, 0)])
+
+  // The odds are 5055.5 / 45.5, and an empty level is as certain as the one inside it.
+  expect table_with(tallies, 1, [1, 100, 101]).certainties == [471, 471, 40, 898]
+  expect table_with(tallies, 1, [97, 98, 99, 100, 101, 102, 103]).certainties
+    == [921, 921, 19, 19, 40, 40, 898, 898]
+}
+
 test "cells that never overlap get a boundary in the middle of the gap" {
   table = train(histogram_of([(50, 100, 0), (151, 0, 100)]), 2)
   expect table == Table(0, [98, 99, 100, 101, 102, 103, 104], [530, 0, 0, 0, 0, 0, 0, 530])

@@ -1,0 +1,59 @@
+// A table's rivals have its size and its best guess, and differ in their other boundaries. These
+// functions make rivals' boundaries from a table's. `tallies` is the samples' histogram.
+
+import ./evidence { Histogram, reading_count }
+import ./tables { Boundary }
+
+pub type Boundaries = List<Boundary>
+
+// Returns the positions of all of the boundaries but the best guess's.
+pub fn movable(boundaries: Boundaries) -> List<Int> {
+  List.filled_by(boundaries.size, at => at).filter(at => at != boundaries.size / 2)
+}
+
+// Returns the rival whose other boundaries are at the ends of the scale.
+pub fn widest(take boundaries: Boundaries) -> Boundaries {
+  for level in 1..=boundaries.size / 2 {
+    boundaries[level - 1] = Boundary(level)
+    boundaries[boundaries.size - level] = Boundary(reading_count - level)
+  }
+
+  boundaries
+}
+
+// Returns the rivals that have the boundary `at` anywhere between its neighbors.
+pub fn by_moving(boundaries: Boundaries, at: Int) -> List<Boundaries> {
+  (low, high) = neighbors(boundaries, at)
+  List.filled_by(high - low - 1, offset => with_boundary(boundaries, at, low + 1 + offset))
+}
+
+// Moves each boundary as far from the best guess's as it can go without passing a sampled reading.
+// Rivals that agree on the band of every sampled reading all give the same result.
+pub fn spread_out(take boundaries: Boundaries, tallies: Histogram) -> Boundaries {
+  middle = boundaries.size / 2
+  for at in 0..middle {
+    (low, _) = neighbors(boundaries, at)
+    while boundaries[at] - 1 > low and tallies[boundaries[at] - 1].cells() == 0 {
+      boundaries[at] -= 1
+    }
+  }
+
+  for at in reverse middle + 1..boundaries.size {
+    (_, high) = neighbors(boundaries, at)
+    while boundaries[at] + 1 < high and tallies[boundaries[at]].cells() == 0 { boundaries[at] += 1 }
+  }
+
+  boundaries
+}
+
+// An outermost boundary has the end of the scale for a neighbor.
+fn neighbors(boundaries: Boundaries, at: Int) -> (Int, Int) {
+  low = if at == 0 { 0 } else { boundaries[at - 1] }
+  high = if at == boundaries.size - 1 { reading_count } else { boundaries[at + 1] }
+  (low, high)
+}
+
+fn with_boundary(take boundaries: Boundaries, at: Int, reading: Int) -> Boundaries {
+  boundaries[at] = Boundary(reading)
+  boundaries
+}
