@@ -78,6 +78,9 @@ pub fn Delivery.bits_at_odds(self, table: Table, tallies: Histogram) -> F64 {
   cost / F64(2).ln()
 }
 
+// Turns the bits that some cells lose into the report's figure, which is for a million cells.
+pub fn figure(bits: F64, cell_count: Size) -> F64 { (1e6 * bits / F64(cell_count)).round_to(1) }
+
 // What one thread has delivered, and its scratch space.
 data Worker {
   delivery: Delivery = Delivery {},

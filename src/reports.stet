@@ -78,11 +78,11 @@ fn describe_losses(
 
     rows.push([
       label,
-      one_place(1e6 * lost / F64(baseline.cell_count)),
+      one_place(losses.figure(lost, baseline.cell_count)),
       // If the guesses lose nothing but rounding error, there's nothing to take a share of.
       if most > 1e-9 * baseline.guessed { "{one_place(100.0 * lost / most)}%" } else { "-" },
       "{delivery.cut_count}/{delivery.page_count}",
-      one_place(1e6 * lost_at_odds / F64(baseline.cell_count)),
+      one_place(losses.figure(lost_at_odds, baseline.cell_count)),
     ])
   }
 

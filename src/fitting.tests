@@ -1,0 +1,92 @@
+import random
+import ./evidence { Samples }
+import ./reports
+import ./tables { Boundary }
+
+// Generated lists are short and uniform, so a test draws one of these and makes samples from it.
+data Scene {
+  seed: u32,
+  bits: tables.ConfidenceBits,
+  low_bit: Bit,
+  byte_count: Int where 1 <= it <= 96,
+  page_bytes: Int where 1 <= it <= 32,
+  spare_eighths: Int where 0 <= it <= 8,  // the room for detail, in eighths of the page's bytes
+  middle: Int where 4 <= it <= 252,
+  spread: Int where 1 <= it <= 6,
+  step: Int where 1 <= it <= 3,  // Only every step'th reading has cells.
+}
+
+fn Scene.sizes(self) -> Sizes {
+  Sizes { page_bytes: @page_bytes, allowance: @page_bytes + @page_bytes * @spare_eighths / 8 }
+}
+
+// Returns the readings and their histogram. About one cell in 64 is stuck at a random reading.
+fn Scene.samples(self) -> (List<u8>, Histogram) {
+  var rng = random.new(@seed)
+  written = rng.bytes(@byte_count)
+  readings = List.filled_by(8 * @byte_count, cell => {
+    mean = if Int((written[cell / 8] >> (cell % 8)) & 1) == @low_bit { -1.5 } else { 1.5 }
+    steps = (F64(@spread) * (mean + rng.normal())).to_int_clamped(-255, 255)
+    u8(if rng.below(64) == 0 { rng.below(256) } else { (@middle + @step * steps).clamp(0, 255) })
+  })
+
+  (readings, evidence.histogram(Samples { readings, written }))
+}
+
+// Reads a table's loss from the report, and whether it cut any page.
+fn reported(table: Table, trial: Trial) -> (F64, Bool) {
+  report = reports.describe_stage(0, trial.readings, trial.tallies, [table], trial.sizes)
+  row = report.lines().first_where(line => line.contains("*")) else panic("the coder has a row")
+  [_, _, _, _, cut, loss] = row.words().list() else panic("the row has all of its columns")
+  (loss.to_float() else panic("it's a number"), not cut.starts_with("0/"))
+}
+
+// Returns every table that differs from this one in just one boundary, other than the best guess's.
+fn single_moves(table: Table, tallies: Histogram) -> List<Table> {
+  var moves = List<Table>()
+  for at, boundary in table.boundaries {
+    for reading in 1..=255 {
+      var boundaries = copy table.boundaries
+      boundaries[at] = Boundary(reading)
+      if boundary != table.guess_boundary()
+          and reading != boundary
+          and tables.is_strictly_increasing(boundaries) {
+        moves.push(training.table_with(tallies, table.low_bit, boundaries))
+      }
+    }
+  }
+
+  moves
+}
+
+test "the chosen table follows each of the rules for --fit" (scene: Scene) {
+  (readings, tallies) = scene.samples()
+  trial = Trial { readings, tallies, sizes: scene.sizes() }
+  plain = training.train(tallies, scene.bits) catch _ { return }
+  (plain_loss, is_cut) = reported(plain, trial)
+  fitted = fit(plain, trial)
+  if not is_cut {
+    expect fitted is none
+    return
+  }
+
+  chosen = fitted else plain
+  (loss, _) = reported(chosen, trial)
+  expect loss == trial.loss(chosen)
+  expect if fitted is none { loss == plain_loss } else { loss < plain_loss }
+
+  middle = plain.guess_boundary()
+  widest: Boundaries = if scene.bits == 1 {
+    [1, middle, 255]
+  } else {
+    [1, 2, 3, middle, 253, 254, 255]
+  }
+
+  expect loss <= reported(training.table_with(tallies, plain.low_bit, widest), trial).0
+  for moved in single_moves(chosen, tallies) { expect trial.loss(moved) >= loss }
+
+  // It's a rival, and the farthest out of those that agree with it.
+  expect chosen.boundaries.size == plain.boundaries.size and chosen.guess_boundary() == middle
+  expect chosen == training.table_with(tallies, plain.low_bit, chosen.boundaries)
+  expect fitted is none or chosen.boundaries == rivals.spread_out(chosen.boundaries, tallies)
+}
