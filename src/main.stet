@@ -6,7 +6,8 @@ import io
 import json
 import ./coders { Coder, PageBytes, Sizes, Stage }
 import ./evidence { Samples, Wear }
-import ./reports
+import ./fitting { Trial }
+import ./reports { Entry }
 import ./sample_files
 import ./simulation
 import ./tables { ConfidenceBits, Table }
@@ -34,6 +35,7 @@ data Train {
   confidence_bits: ConfidenceBits = 2,  // the coder's bits of confidence
   page_bytes: PageBytes = 4096,  // the data in a page, at eight cells to a byte
   allowance: Size?,  // a packed page's size, guesses included (default: a quarter over the page's)
+  fit: Bool,  // if pages are cut, move the boundaries to lose less at the allowance
 }
   where allowance is not some(bytes) or page_bytes <= bytes <= 8 * page_bytes,
     "--allowance has to be from 1 to 8 times --page-bytes"
@@ -120,20 +122,27 @@ fn run_train(folder: Path, out: Path?, options: Train) {
     tallies = evidence.histogram(Samples { readings, written })
 
     // The report compares both sizes of table, but only the coder's own has to be possible.
-    var compared = List<Table>()
+    var compared = List<Entry>()
     for bits in 1..=2 {
       is_chosen = bits == options.confidence_bits
-      table = training.train(tallies, bits) catch reason {
+      plain = training.train(tallies, bits) catch reason {
         if is_chosen { fail Refusal.untrainable(wear, reason) }
         continue
       }
 
+      fitted = if options.fit {
+        fitting.fit(plain, Trial { readings, tallies, sizes })
+      } else {
+        none
+      }
+
+      table = fitted else plain
       if is_chosen {
         stages.push(Stage { wear, table })
         if not training.is_in_order(table, tallies) { out_of_order.push(wear) }
       }
 
-      compared.push(table)
+      compared.push(Entry { table, is_fitted: fitted is not none })
     }
 
     sections.push(reports.describe_stage(wear, readings, tallies, compared, sizes))
@@ -163,7 +172,7 @@ fn saved_table(coder: Coder, wear: Wear) -> Table {
 fn run_check(coder_path: Path, folder: Path) {
   // It only reads files, and it trains nothing.
   claim never uses files except [files.read]
-  claim training.train never called
+  claim training.train never called and training.table_with never called
 
   coder = read_coder(coder_path)
   var sections: List<Text> = [reports.legend]
@@ -173,7 +182,7 @@ fn run_check(coder_path: Path, folder: Path) {
     if readings.is_empty() { fail Refusal.no_cells(wear) }
 
     tallies = evidence.histogram(Samples { readings, written })
-    sections.push(reports.describe_stage(wear, readings, tallies, [table], coder.sizes))
+    sections.push(reports.describe_stage(wear, readings, tallies, [Entry { table }], coder.sizes))
   }
 
   io.with_stdout(add => add(sections.join("\n")))

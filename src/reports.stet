@@ -13,17 +13,20 @@ pub const legend = """
 
   """
 
+// A table to report on. It's fitted if it took the plain table's place.
+pub data Entry { table: Table, is_fitted: Bool = false }
+
 // `tallies` is the samples' histogram, and the tables all make the same guess.
 pub fn describe_stage(
   wear: Wear,
   readings: [u8],
   tallies: Histogram,
-  tables: [Table],
+  entries: [Entry],
   sizes: Sizes,
 ) -> Text {
-  require tables.size > 0
+  require entries.size > 0
 
-  (boundary, low_bit) = (tables[0].guess_boundary(), tables[0].low_bit)
+  (boundary, low_bit) = (entries[0].table.guess_boundary(), entries[0].table.low_bit)
   (below, above) = (evidence.total(tallies[..boundary]), evidence.total(tallies[boundary..]))
   wrong = below.wrong(low_bit) + above.wrong(1 - low_bit)
   baseline = Baseline {
@@ -34,9 +37,11 @@ pub fn describe_stage(
 
   var text =
     "Wear {wear}: {baseline.cell_count.with_commas()} cells, {wrong.with_commas()} guessed wrong\n"
-  for table in tables {
+  for Entry { table, is_fitted } in entries {
     text += if table.top_confidence() == 1 { "\nOne bit" } else { "\nTwo bits" }
-    text += " of confidence\n{describe_table(table)}\n"
+    text += " of confidence"
+    if is_fitted { text += ", fitted to {sizes.allowance} bytes" }
+    text += "\n{describe_table(table)}\n"
     text += describe_losses(readings, tallies, table, sizes, baseline)
   }
 

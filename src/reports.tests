@@ -5,7 +5,8 @@ import ./training
 
 // Returns a column of the report's losses, from the smallest allowance to no limit.
 fn reported(heading: Str, samples: Samples, table: Table, sizes: Sizes) -> List<F64> {
-  report = describe_stage(0, samples.readings, evidence.histogram(samples), [table], sizes)
+  report =
+    describe_stage(0, samples.readings, evidence.histogram(samples), [Entry { table }], sizes)
   lines = report.lines()
   top = lines.find_where(line => line.contains(heading)) else panic("the column is missing")
 
