@@ -34,6 +34,11 @@ fn Trial.deliver(self, table: Table) -> Delivery {
 
 fn Trial.loss(self, table: Table) -> F64 { @loss_of(@deliver(table).bits_at_odds(table, @tallies)) }
 
+// Returns a figure that the table's loss can't be under. It needs no packing, so it's quick.
+fn Trial.least_possible_loss(self, table: Table) -> F64 {
+  @loss_of(losses.least_bits_at_odds(table, @tallies))
+}
+
 fn Trial.loss_of(self, bits_at_odds: F64) -> F64 {
   losses.figure(bits_at_odds - evidence.unknown_bits(@tallies), @readings.size)
 }
@@ -54,7 +59,9 @@ fn Search.take_best_of(edit self, candidates: [Boundaries]) -> Bool {
     if @tried.has(boundaries) { continue }
     @tried.add(boundaries)
 
-    loss = @trial.loss(training.table_with(@trial.tallies, @low_bit, boundaries))
+    table = training.table_with(@trial.tallies, @low_bit, boundaries)
+    if @trial.least_possible_loss(table) >= @least { continue }
+    loss = @trial.loss(table)
     if loss < @least { (@best, @least) = (boundaries, loss) }
   }
 

@@ -91,3 +91,16 @@ test "the chosen table follows each of the rules for --fit" (scene: Scene) {
   expect chosen == training.table_with(tallies, plain.low_bit, chosen.boundaries)
   expect fitted is none or chosen.boundaries == rivals.spread_out(chosen.boundaries, tallies)
 }
+
+test "no rival loses less than its least possible loss" (scene: Scene) {
+  (readings, tallies) = scene.samples()
+  trial = Trial { readings, tallies, sizes: scene.sizes() }
+  plain = training.train(tallies, scene.bits) catch _ { return }
+
+  // A few random moves make levels that are empty, out of order or too wide to send.
+  var rng = random.stream(scene.seed, 1), table = plain
+  for _ in 0..8 {
+    expect trial.least_possible_loss(table) <= trial.loss(table)
+    table = rng.choice(single_moves(table, tallies)) else panic("some boundary has room")
+  }
+}

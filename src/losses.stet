@@ -6,7 +6,7 @@ import ./coders { PageBytes }
 import ./evidence { Histogram }
 import ./pages { Packer }
 import ./round_trip
-import ./tables { Table }
+import ./tables { Bit, Confidence, Table }
 
 const max_bands = 8
 const confidence_count = 4
@@ -33,6 +33,12 @@ fn Delivery.add(edit self, other: Delivery) {
 
 // The cells that arrived with one guess and confidence, by the bit that was written to them.
 data Mix { zeros: F64 = 0.0, ones: F64 = 0.0 }
+
+// What a decoder is charged for these cells if it takes the guess at these odds, in natural units.
+fn Mix.cost(self, guess: Bit, log_odds: F64) -> F64 {
+  (right, wrong) = if guess == 0 { (@zeros, @ones) } else { (@ones, @zeros) }
+  right * (-log_odds).exp().log1p() + wrong * log_odds.exp().log1p()
+}
 
 // Returns a mix for each byte that a cell can arrive as. `tallies` is the samples' histogram.
 //
@@ -69,13 +75,31 @@ pub fn Delivery.bits_at_odds(self, table: Table, tallies: Histogram) -> F64 {
   for guess in 0..=1 {
     for confidence in 0..=table.top_confidence() {
       mix = mixes[pages.cell_byte(guess, confidence)]
-      (right, wrong) = if guess == 0 { (mix.zeros, mix.ones) } else { (mix.ones, mix.zeros) }
-      log_odds = table.log_odds(guess, confidence)
-      cost += right * (-log_odds).exp().log1p() + wrong * log_odds.exp().log1p()
+      cost += mix.cost(guess, table.log_odds(guess, confidence))
     }
   }
 
   cost / F64(2).ln()
+}
+
+// Returns the least that `bits_at_odds` could be at any allowance, without packing anything. No
+// cell arrives with more than its own confidence, but a lower one may cost less, since a level's
+// odds can be better than it deserves.
+pub fn least_bits_at_odds(table: Table, tallies: Histogram) -> F64 {
+  var best_case = Delivery {}
+  for band, (first, end) in table.band_ranges() {
+    (tally, guess) = (evidence.total(tallies[first..end]), table.guess(u8(first)))
+    mix = Mix { zeros: F64(tally.zeros), ones: F64(tally.ones) }
+    var cheapest: Confidence = 0
+    for confidence in 1..=table.confidence(u8(first)) {
+      cost = mix.cost(guess, table.log_odds(guess, confidence))
+      if cost < mix.cost(guess, table.log_odds(guess, cheapest)) { cheapest = confidence }
+    }
+
+    best_case.arrivals[band][cheapest] = tally.cells()
+  }
+
+  best_case.bits_at_odds(table, tallies)
 }
 
 // Turns the bits that some cells lose into the report's figure, which is for a million cells.

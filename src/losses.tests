@@ -56,3 +56,13 @@ test "a blurred band's bits are shared out, worked by hand" {
   // Three zeros and a one arrive doubtful, and the six that arrive confident are all zeros.
   expect delivery.unknown_bits(one_bit, tallies).is_near(3.245112497836532, 1e-12)
 }
+
+test "the least that a table could cost allows for a lower confidence that costs less" {
+  // The cells that read as 0 are wrong as often as right, so they cost least at the lowest odds.
+  var tallies = [evidence.Tally {}; evidence.reading_count], delivery = Delivery {}
+  tallies[0] = evidence.Tally { zeros: 4, ones: 4 }
+  tallies[255] = evidence.Tally { ones: 8 }
+  delivery.arrivals[0] = [8, 0, 0, 0]
+  delivery.arrivals[3] = [0, 8, 0, 0]
+  expect least_bits_at_odds(one_bit, tallies) == delivery.bits_at_odds(one_bit, tallies)
+}
