@@ -21,6 +21,43 @@ pub fn widest(take boundaries: Boundaries) -> Boundaries {
   boundaries
 }
 
+// Returns the rival whose first `count` levels on each side have one sampled reading each, and so
+// are cheap to send. Its other boundaries are the widest rival's.
+pub fn narrowest(boundaries: Boundaries, count: Int, tallies: Histogram) -> Boundaries {
+  require 0 <= count <= boundaries.size / 2
+
+  var narrow = widest(boundaries)
+  for level in 1..=count {
+    (low, high) = (boundaries.size / 2 - level, boundaries.size / 2 + level)
+    if last_sampled(tallies, narrow[low], narrow[low + 1]) is some(reading) {
+      narrow[low] = Boundary(reading)
+    }
+
+    if first_sampled(tallies, narrow[high - 1], narrow[high]) is some(reading) {
+      narrow[high] = Boundary(reading + 1)
+    }
+  }
+
+  narrow
+}
+
+// Returns the rivals that have any one boundary just past the next sampled reading, up or down.
+pub fn by_nudging(boundaries: Boundaries, tallies: Histogram) -> List<Boundaries> {
+  var nudged = List<Boundaries>()
+  for at in movable(boundaries) {
+    (low, high) = neighbors(boundaries, at)
+    if last_sampled(tallies, low + 1, boundaries[at]) is some(reading) {
+      nudged.push(with_boundary(boundaries, at, reading))
+    }
+
+    if first_sampled(tallies, boundaries[at], high - 1) is some(reading) {
+      nudged.push(with_boundary(boundaries, at, reading + 1))
+    }
+  }
+
+  nudged
+}
+
 // Returns the rivals that have the boundary `at` anywhere between its neighbors.
 pub fn by_moving(boundaries: Boundaries, at: Int) -> List<Boundaries> {
   (low, high) = neighbors(boundaries, at)
@@ -44,6 +81,14 @@ pub fn spread_out(take boundaries: Boundaries, tallies: Histogram) -> Boundaries
   }
 
   boundaries
+}
+
+fn first_sampled(tallies: Histogram, start: Int, end: Int) -> Int? {
+  start + try tallies[start..end].find_where(tally => tally.cells() > 0)
+}
+
+fn last_sampled(tallies: Histogram, start: Int, end: Int) -> Int? {
+  start + try tallies[start..end].find_last_where(tally => tally.cells() > 0)
 }
 
 // An outermost boundary has the end of the scale for a neighbor.

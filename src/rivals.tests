@@ -20,6 +20,21 @@ test "a boundary moves to anywhere between its neighbors, or up to the end of th
   expect by_moving([1, 2, 3, 4, 5, 7, 9], 5).map(rival => rival[5]) == [6, 7, 8]
 }
 
+test "the narrowest levels have a sampled reading each, while there are any" {
+  tallies = sampled_at([90, 95, 99, 100, 104, 253])
+  plain: Boundaries = [70, 80, 90, 100, 110, 120, 130]
+  expect narrowest(plain, 0, tallies) == widest(plain)
+  expect narrowest(plain, 1, tallies) == [1, 2, 99, 100, 101, 254, 255]
+  expect narrowest(plain, 3, tallies) == [90, 95, 99, 100, 101, 105, 254]
+  expect narrowest(plain, 3, sampled_at([0, 99, 255])) == [1, 2, 99, 100, 253, 254, 255]
+}
+
+test "a nudge passes one sampled reading, and never reaches a neighbor" {
+  tallies = sampled_at([0, 50, 60, 95, 99, 100, 110, 255])
+  expect by_nudging([70, 100, 105], tallies) == [[60, 100, 105], [96, 100, 105], [70, 100, 111]]
+  expect by_nudging([1, 100, 255], sampled_at([0, 99, 100, 255])).is_empty()
+}
+
 test "spreading out, worked by hand" {
   tallies = sampled_at([50, 95, 100, 110, 254])
   expect spread_out([70, 80, 90, 100, 110, 120, 130], tallies) == [51, 52, 53, 100, 110, 253, 254]
