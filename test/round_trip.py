@@ -1,7 +1,8 @@
 #!/usr/bin/env python3
 # Checks the rules from outside, on a million cells at each stage: what `unpack` delivers is compared
 # with the saved tables, and both losses are worked out again and compared with the report. The
-# tables are compared with the samples' counts, and with a search for the best levels.
+# tables are compared with the samples' counts, and with a search for the best levels, unless
+# they were fitted.
 import bisect
 import functools
 import itertools
@@ -109,12 +110,13 @@ def check_table(table, readings, written):
     )
 
 
-def check_stage(stage, allowance, reported_loss, reported_at_odds):
+def check_stage(stage, allowance, reported_loss, reported_at_odds, is_fitted):
     wear, table = stage["wear"], stage["table"]
     assert table["boundaries"] == sorted(set(table["boundaries"]))
     readings = Path(f"samples/{wear}.readings").read_bytes()
     written = [byte >> k & 1 for byte in Path(f"samples/{wear}.bits").read_bytes() for k in range(8)]
-    check_table(table, readings, written)
+    if not is_fitted:
+        check_table(table, readings, written)
 
     packed = run("pack", "coder.json", "--wear", wear, stdin=readings)
     assert len(packed) == PAGE_COUNT * allowance
@@ -143,13 +145,15 @@ def check_stage(stage, allowance, reported_loss, reported_at_odds):
 
 
 run("simulate", "samples", "--bytes", PAGE_COUNT * PAGE_BYTES)
-for bits, allowance in [(1, 4224), (2, 4608), (2, 8192)]:
-    options = ["--confidence-bits", bits, "--allowance", allowance]
+for bits, allowance, *flags in [(1, 4224), (2, 4608), (2, 8192), (2, 4608, "--fit")]:
+    options = ["--confidence-bits", bits, "--allowance", allowance, *flags]
     report = run("train", "samples", "--out", "coder.json", *options).decode()
 
     # Each stage has a starred row for one bit, and then one for two.
     losses = re.findall(rf"\* {allowance} +(\S+) +\S+ +\S+ +(\S+)", report)[bits - 1 :: 2]
+    fitted = re.findall(r"of confidence(, fitted)?", report)[bits - 1 :: 2]
+    assert any(fitted) == bool(flags)
     stages = json.loads(Path("coder.json").read_text())["stages"]
-    assert len(stages) == len(losses) == 4
-    for stage, (loss, at_odds) in zip(stages, losses):
-        check_stage(stage, allowance, float(loss), float(at_odds))
+    assert len(stages) == len(losses) == len(fitted) == 4
+    for stage, (loss, at_odds), is_fitted in zip(stages, losses, fitted):
+        check_stage(stage, allowance, float(loss), float(at_odds), is_fitted)
