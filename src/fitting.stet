@@ -16,6 +16,7 @@ pub data Trial { readings: [u8], tallies: Histogram, sizes: Sizes }
 // Returns a table to use in place of the plain one, or none to keep that.
 pub fn fit(plain: Table, trial: Trial) -> Table? {
   claim if result is some(fitted) { trial.loss(fitted) < trial.loss(plain) }
+  claim if trial.deliver(plain).cut_count == 0 { result is none }
 
   if trial.deliver(plain).cut_count == 0 { return none }
 

@@ -10,7 +10,7 @@ data Scene {
   low_bit: Bit,
   byte_count: Int where 1 <= it <= 96,
   page_bytes: Int where 1 <= it <= 32,
-  spare_eighths: Int where 0 <= it <= 8,  // the room for detail, in eighths of the page's bytes
+  spare_eighths: Int where 0 <= it <= 32,  // the room for detail, in eighths of the page's bytes
   middle: Int where 4 <= it <= 252,
   spread: Int where 1 <= it <= 6,
   step: Int where 1 <= it <= 3,  // Only every step'th reading has cells.
@@ -60,10 +60,10 @@ fn single_moves(table: Table, tallies: Histogram) -> List<Table> {
   moves
 }
 
-test "the chosen table follows each of the rules for --fit" (scene: Scene) {
-  (readings, tallies) = scene.samples()
-  trial = Trial { readings, tallies, sizes: scene.sizes() }
-  plain = training.train(tallies, scene.bits) catch _ { return }
+fn Scene.expect_rules(self) {
+  (readings, tallies) = @samples()
+  trial = Trial { readings, tallies, sizes: @sizes() }
+  plain = training.train(tallies, @bits) catch _ { return }
   (plain_loss, is_cut) = reported(plain, trial)
   fitted = fit(plain, trial)
   if not is_cut {
@@ -77,11 +77,7 @@ test "the chosen table follows each of the rules for --fit" (scene: Scene) {
   expect if fitted is none { loss == plain_loss } else { loss < plain_loss }
 
   middle = plain.guess_boundary()
-  widest: Boundaries = if scene.bits == 1 {
-    [1, middle, 255]
-  } else {
-    [1, 2, 3, middle, 253, 254, 255]
-  }
+  widest: Boundaries = if @bits == 1 { [1, middle, 255] } else { [1, 2, 3, middle, 253, 254, 255] }
 
   expect loss <= reported(training.table_with(tallies, plain.low_bit, widest), trial).0
   for moved in single_moves(chosen, tallies) { expect trial.loss(moved) >= loss }
@@ -90,6 +86,36 @@ test "the chosen table follows each of the rules for --fit" (scene: Scene) {
   expect chosen.boundaries.size == plain.boundaries.size and chosen.guess_boundary() == middle
   expect chosen == training.table_with(tallies, plain.low_bit, chosen.boundaries)
   expect fitted is none or chosen.boundaries == rivals.spread_out(chosen.boundaries, tallies)
+}
+
+test "the chosen table follows each of the rules for --fit" (scene: Scene) { scene.expect_rules() }
+
+test "a plain table that cuts no page is kept, though a rival loses less" {
+  Scene {
+    seed: 0,
+    bits: 1,
+    low_bit: 0,
+    byte_count: 2,
+    page_bytes: 2,
+    spare_eighths: 16,
+    middle: 4,
+    spread: 1,
+    step: 1,
+  }.expect_rules()
+}
+
+test "the search goes on when one round of moves isn't enough" {
+  Scene {
+    seed: 18,
+    bits: 2,
+    low_bit: 0,
+    byte_count: 33,
+    page_bytes: 15,
+    spare_eighths: 8,
+    middle: 6,
+    spread: 3,
+    step: 2,
+  }.expect_rules()
 }
 
 test "no rival loses less than its least possible loss" (scene: Scene) {
