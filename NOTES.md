@@ -36,8 +36,9 @@ Rules 1 to 4 hold for fitted tables too.
 - Training refuses a stage if no boundary guesses better than always guessing the same bit, or if the
   best-guess boundary leaves a side fewer readings than levels. If only the other size lacks room,
   the report omits it.
-- Stuck cells far from the boundary share the top level and lower its certainty, unless a side's
-  working cells are too near the boundary to reach that level. Stuck cells then have it to themselves.
+- In a plain table, stuck cells far from the boundary share the top level and lower its certainty,
+  unless a side's working cells are too near the boundary to reach that level. Stuck cells then have
+  it to themselves, as they may in a fitted table, which `train` then warns of.
 - The warning compares levels with the same guess, in the coder's own table. Equal shares of wrong
   guesses and levels with no cells don't count. The warnings come before the coder and the report are
   written, and a run that refuses some stage gives none.

@@ -9,11 +9,12 @@ Build it with `stet build -o flashconf`. Then:
 
     ./flashconf simulate samples                 # or bring your own samples
     ./flashconf train samples --out coder.json   # prints the tables and the losses
+    ./flashconf check coder.json fresh           # prints its losses on other samples
     ./flashconf pack coder.json samples/3000.readings --wear 3000 --out packed
     ./flashconf unpack coder.json packed --out cells
 
-`train` takes `--confidence-bits` (2), `--page-bytes` (4096) and `--allowance` (a quarter over the
-page's bytes, guesses included). Part of its report, for two bits at 3000 cycles:
+`train` takes `--confidence-bits` (2), `--page-bytes` (4096), `--allowance` (a quarter over the
+page's bytes, guesses included) and `--fit`. Part of its report, for two bits at 3000 cycles:
 
     readings  guess  confidence  log odds
        0-114      1           3     13.09
@@ -54,13 +55,50 @@ saves such a table and exits with 0, but warns of each such stage on standard er
 
 `bits lost` can then be 0.0, so go by the last column, and try one bit of confidence or finer readings.
 
+## Fitting the boundaries to the allowance
+The plain table keeps the most evidence, whether or not its detail fits. Use `--fit` when the
+starred row has cut pages and your decoder takes the table's odds. It searches for boundaries that
+lose less `at table's odds` at the coder's allowance, around the same best guess:
+
+    ./flashconf train samples --fit --out coder.json
+
+| Wear | Allowance | Plain table's loss | Fitted table's loss |
+|-|-|-|-|
+| 3000 | 4352 | 3046.7 | 236.3 |
+| 6000 | 5120 | 9511.4 | 1824.7 |
+| 10000 | 5120 | 97490.1 | 16127.4 |
+| 10000 | 4608 | 196529.6 | 33557.0 |
+
+The plain table stays if it cuts no page, or if the search finds none that loses less. One that
+replaces it is headed like `Two bits of confidence, fitted to 5120 bytes`, and every row under it is
+measured with that table. The warning about levels out of order is about the table that's saved.
+
+## Trying a coder on fresh samples
+`check` prints the same report for any folder of samples, with the coder's saved sizes, boundaries
+and log odds. It trains nothing, writes no file and gives no warning.
+
+    ./flashconf simulate fresh --seed 2
+    ./flashconf check coder.json fresh
+
+It shows only the coder's own table for each stage in the folder, and doesn't say if that was
+fitted. Wrong guesses and shares go by the saved best guess. It exits with 2 for a stage that the
+coder lacks and with 1 for a stage that has no cells, and then prints no report.
+
 ## Limits
 - **A reading is one byte, and a cell stores one bit.** The page coder is a JSON file that `pack` and
   `unpack` run, and isn't source code for a controller. A size is both the bits of confidence and the
   allowance, so the report varies both.
 - **The best-guess boundary is the one with the fewest wrong guesses.** Only the others are chosen for
   evidence, though choosing them all together could keep a little more.
-- **The allowance doesn't move the boundaries.** Under a tight one, other boundaries could lose less.
+- **Without `--fit`, the allowance doesn't move the boundaries.**
+- **`--fit` may miss the best table.** It doesn't search at all if the plain table cuts no page.
+  Otherwise its choice loses no more than the widest table, whose other boundaries are at the ends
+  of the scale, and moving any one of them wouldn't save 0.1. But moving several at once could.
+- **A fitted table is for one allowance and page size.** It keeps less evidence, so with more room
+  it can lose far more than the plain one. It also tends to fill the room, so other samples may have
+  more pages cut. Try it with `check`.
+- **A fitted table may leave levels all but unused,** at the ends of the scale. Its surest cells
+  then arrive with a low confidence, so go by the log odds.
 - **A cut page has no odds of its own,** since a doubtful cell would then look more certain. `unpack`
   doesn't say which pages were cut, and the last column includes what their lowered odds cost.
 - **The samples are taken to have the real data's mix of zeros and ones.** Another mix shifts the
@@ -82,10 +120,15 @@ can't be read or written.
 
 On one core, `pack` takes about 2 billion worn cells a second and `unpack` 4 billion, and both
 stream. `train` holds one stage in memory, and takes about 80 million cells a second for each core.
+`--fit` packs a stage's samples hundreds of times for each table that it fits. On the default
+samples that takes up to about 8 seconds on four cores, or 30 on one. It grows with the samples, to
+a minute on four cores for a stage of 134 million cells, and pages of a few bytes take up to eight
+times as long.
 
 ## What's proved
-These hold for every table, every page of up to 2^30 cells, and every allowance that has room for the
-guesses. They're proved of the tuned packer and unpacker themselves, in src/round_trip.stet.
+These hold for every table, fitted or not, every page of up to 2^30 cells, and every allowance that
+has room for the guesses. They're proved of the tuned packer and unpacker themselves, in
+src/round_trip.stet.
 - **Every guess arrives exactly.** The unpacker accepts every page that the packer makes.
 - **Dropping detail never makes a cell look more certain.** No cell arrives with more confidence than
   the table gives its reading, or with more certainty than its reading's band has.
@@ -97,10 +140,13 @@ guesses. They're proved of the tuned packer and unpacker themselves, in src/roun
 Also:
 - The unpacker ends without a panic on any bytes, and accepts just the pages that follow the format,
   as src/page_format.stet states it.
-- Every trained table has strictly increasing boundaries, and never gives a lower confidence a
-  higher certainty for the same guess. A table in a file is checked for both as it's read.
+- Every trained or fitted table has strictly increasing boundaries, and never gives a lower
+  confidence a higher certainty for the same guess. A table in a file is checked for both as it's
+  read.
 - A reading's guess and confidence are those of the band that it's in.
 - Looking up a stage in a coder gives that stage's table, with as many levels as `unpack` expects.
+- `check` uses files only to read them.
+- `--fit` keeps a plain table that it finds to cut no page.
 
 The proofs stop at a page in memory, and assume that it arrives undamaged and that memory doesn't run
 out. Damage that still follows the format can change a guess or raise a confidence.
@@ -111,14 +157,23 @@ out. Damage that still follows the format can change a guess or raise a confiden
   have fitted. It's compared with a plain packer on pages of up to about 33,000 cells, with bursts of
   doubtful cells, and on single layers of every width and scale. That less room never gives a cell
   more confidence than more room does is tested at every allowance, on pages of up to 800 cells.
-- **The levels are the best ones around the best guess, and have fewer wrong guesses as confidence
-  rises.** They're compared with a search of every choice, on generated sides of up to 48 readings
-  and on simulated samples over the whole scale. They can only be out of order if the samples support
-  too few levels. The best-guess boundary is tested against generated rivals.
+- **A plain table's levels are the best ones around the best guess, and have fewer wrong guesses as
+  confidence rises.** They're compared with a search of every choice, on generated sides of up to 48
+  readings and on simulated samples over the whole scale. They can only be out of order if the
+  samples support too few levels. The best-guess boundary is tested against generated rivals.
+- **A fitted table loses less than the plain one.** That's checked on every call, by packing the
+  samples with both, and it's proved that no table gets past that check. That the figure compared is
+  the report's is only tested.
+- **If `--fit` searches, it loses no more than the widest table, and no move of one boundary would
+  save 0.1.** Every such move is tried on generated samples of up to 768 cells. A script checks the
+  losses and the time on the default samples, and that one core gives the same coder as several.
+- **On the training samples, `check` gives `train`'s figures.** The two reports are compared on
+  generated samples, with and without `--fit`.
 - **`train` warns of just the stages whose levels are out of order.** Its warnings are compared with a
   count of each cell by the saved tables, on generated samples of up to 96 cells.
-- **The log odds follow the samples' counts.** They're worked out again for both kinds of sample. A
-  level that's out of order shares its neighbors' odds, which can be far better than its own.
+- **The log odds follow the samples' counts.** For plain tables, they're worked out again for both
+  kinds of sample. Fitted tables get theirs from the same code. A level that's out of order shares
+  its neighbors' odds, which can be far better than its own.
 - **The reported losses are real.** A separate script works both out again from what `unpack` writes.
   On generated samples, `bits lost` is always between the loss with no limit and that of the guesses
   alone. In every row, `at table's odds` is what a plain decoder loses on the unpacked cells, and is
