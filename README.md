@@ -93,7 +93,7 @@ coder lacks and with 1 for a stage that has no cells, and then prints no report.
 - **Without `--fit`, the allowance doesn't move the boundaries.**
 - **`--fit` may miss the best table.** It doesn't search at all if the plain table cuts no page.
   Otherwise its choice loses no more than the widest table, whose other boundaries are at the ends
-  of the scale, and moving any one of them wouldn't save 0.1. But moving several at once could.
+  of the scale. Moving any one of its own wouldn't save 0.1, but moving several at once could.
 - **A fitted table is for one allowance and page size.** It keeps less evidence, so with more room
   it can lose far more than the plain one. It also tends to fill the room, so other samples may have
   more pages cut. Try it with `check`.
