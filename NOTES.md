@@ -1,7 +1,10 @@
 # Notes
 
 ## Open questions about the spec
-None.
+- Should `unpack --odds-step` ever write 0? Log odds of half a step or less are nearest to 0 steps,
+  but 0 favors neither bit, so the cell's guess would be lost, against rule 1. Such a cell gets 1 or
+  -1 instead, which overstates its log odds by up to a step. A decoder that would rather have an
+  erasure there needs the owner to make an exception to rule 1.
 
 ## Rules that must always hold
 1. Every cell's best-guess bit arrives exactly, however small the allowance.
@@ -27,8 +30,13 @@ None.
 11. The same samples and options always give the same coder.
 12. On the training samples, `check` gives just the figures that `train` gave for the coder's tables.
     It trains nothing, writes no file and gives no warning, and a refused run prints no report.
+13. With `--odds-step`, a cell's byte is positive for a guess of 0 and negative for a guess of 1. Its
+    size is the number of steps from 1 to 127 that's nearest to the table's log odds for the guess and
+    confidence that arrived. A tie goes to the smaller size.
+14. Two cells that arrive with the same guess and confidence get the same byte, whether or not their
+    pages were cut.
 
-Rules 1 to 4 hold for fitted tables too.
+Rules 1 to 4 hold for fitted tables too, and rules 1 and 2 for the bytes that `--odds-step` gives.
 
 ## Other rules that a user would notice
 - The best-guess boundary is the same at every size. The samples decide whether low readings mean 1
@@ -55,8 +63,10 @@ Rules 1 to 4 hold for fitted tables too.
 - Samples needn't fill their last page, which gets its share of the allowance. But `pack` and
   `unpack` refuse a partial page. `--out` is then left as it was, though standard output may already
   have the earlier pages.
-- `pack` needs a stage that was trained, and doesn't interpolate. A packed page doesn't record its
-  stage.
+- `pack` and `unpack --wear` need a stage that was trained, and don't interpolate. A packed page
+  doesn't record its stage, so `unpack` can't tell if it's given another than `pack` was.
+- `unpack` refuses `--wear` or `--odds-step` alone, a step that isn't from 1 to 1000, and a stage that
+  the coder lacks, before it reads a page or writes anything.
 - `pack` says on standard error how many pages dropped detail, and still exits with 0.
 - A page has at most 2^30 cells, and an allowance is at most the size of the page's fine readings.
 - `simulate` never replaces a file, and `--out` can't be one of the inputs, even one that's
