@@ -1,0 +1,32 @@
+// Gives a cell's log odds as a signed byte, for a decoder that counts them in whole steps.
+
+import ./tables { Bit, Certainty }
+
+// What one count is worth, in hundredths of log odds.
+pub type Step = Int where 1 <= it <= 1000
+
+// A size is never 0, which has no sign and so would lose the guess.
+const min_size = 1
+const max_size = 127
+
+// Returns the nearest count of steps, which is positive for a guess of 0 and negative for a 1.
+pub fn in_steps(guess: Bit, certainty: Certainty, step: Step) -> i8 {
+  claim if guess == 0 { 1 <= result <= 127 } else { -127 <= result <= -1 }
+
+  // No other size is nearer, and no smaller one is as near.
+  claim every size in 1..=127 {
+    miss(result.abs(), certainty, step) <= miss(size, certainty, step)
+  }
+
+  claim every size in 1..Int(result.abs()) {
+    miss(result.abs(), certainty, step) < miss(size, certainty, step)
+  }
+
+  nearest = (Int(certainty) + (step - 1) / 2) / step
+  size = i8(nearest.clamp(min_size, max_size))
+  if guess == 0 { size } else { -size }
+}
+
+spec fn miss(size: Int, certainty: Int, step: Int) -> Int {
+  max(size * step - certainty, certainty - size * step)
+}
