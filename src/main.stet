@@ -7,6 +7,7 @@ import json
 import ./coders { Coder, PageBytes, Sizes, Stage }
 import ./evidence { Samples, Wear }
 import ./fitting { Trial }
+import ./odds { Lookup }
 import ./reports { Entry }
 import ./sample_files
 import ./simulation
@@ -50,8 +51,10 @@ data Pack {
 data Unpack {
   coder: cli.File,
   file: cli.FileOrDash?,
-  out: cli.File?,  // where to write (default: standard output)
-}
+  wear: Wear?,            // the stage whose log odds to use, with --odds-step
+  odds_step: odds.Step?,  // write signed log odds, in steps of this many hundredths
+  out: cli.File?,         // where to write (default: standard output)
+} where (wear is none) == (odds_step is none), "--wear and --odds-step have to be given together"
 
 Command is cli.Cli
 
@@ -59,7 +62,10 @@ Pack is cli.Cli {
   coder as "CODER", file as "READINGS", wear as "--wear CYCLES", out as "-o --out"
 }
 
-Unpack is cli.Cli { coder as "CODER", file as "PACKED", out as "-o --out" }
+Unpack is cli.Cli {
+  coder as "CODER", file as "PACKED", wear as "--wear CYCLES", out as "-o --out"
+}
+
 Train is cli.Cli { out as "-o --out CODER", allowance as "--allowance BYTES" }
 Simulate is cli.Cli { wear as "--wear CYCLES" }
 
@@ -216,10 +222,16 @@ fn run_pack(options: Pack) {
 fn run_unpack(options: Unpack) {
   (file, out) = (options.file?.path(), options.out?.path())
   coder = load_coder(options.coder.path(), file, out)
+  lookup = if options.wear is some(wear) and options.odds_step is some(step) {
+    Lookup(saved_table(coder, wear), step)
+  } else {
+    none
+  }
+
   var input = io.reader_or_stdin(file)
   io.save_or_print(
     out,
-    add => transfer.unpack(edit input, coder.top_confidence(), coder.sizes, add),
+    add => transfer.unpack(edit input, coder.top_confidence(), coder.sizes, lookup, add),
   )
 }
 

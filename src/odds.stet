@@ -1,6 +1,7 @@
 // Gives a cell's log odds as a signed byte, for a decoder that counts them in whole steps.
 
-import ./tables { Bit, Certainty }
+import ./pages
+import ./tables { Bit, Certainty, Table }
 
 // What one count is worth, in hundredths of log odds.
 pub type Step = Int where 1 <= it <= 1000
@@ -29,4 +30,25 @@ pub fn in_steps(guess: Bit, certainty: Certainty, step: Step) -> i8 {
 
 spec fn miss(size: Int, certainty: Int, step: Int) -> Int {
   max(size * step - certainty, certainty - size * step)
+}
+
+// The two's complement byte for each unpacked cell. With one bit of confidence, half are unused.
+pub data Lookup { bytes: [u8; 8] }
+
+pub fn Lookup.new(table: Table, step: Step) -> Lookup {
+  var bytes = [u8(0); 8]
+  for confidence in 0..=table.top_confidence() {
+    for guess in 0..2 {
+      count = in_steps(guess, table.certainty(guess, confidence), step)
+      bytes[pages.cell_byte(guess, confidence)] = u8.wrap(count)
+    }
+  }
+
+  Lookup { bytes }
+}
+
+// Replaces each unpacked cell by its log odds.
+pub simd fn Lookup.apply(self, edit cells: [u8]) {
+  bytes = @bytes
+  for edit cell in cells { cell = bytes[cell] }
 }

@@ -2,6 +2,7 @@
 
 import io
 import ./coders { Sizes }
+import ./odds { Lookup }
 import ./pages { Packer }
 import ./tables { Confidence, Table }
 
@@ -37,13 +38,21 @@ pub fn pack(
   summary
 }
 
-pub fn unpack(edit input: io.Reader, top: Confidence, sizes: Sizes, add: fn([u8]) fails io.Error) {
+// With a lookup, each cell is written as its log odds.
+pub fn unpack(
+  edit input: io.Reader,
+  top: Confidence,
+  sizes: Sizes,
+  lookup: Lookup?,
+  add: fn([u8]) fails io.Error,
+) {
   var page = 1, cells = List.filled(sizes.cell_count(), u8(0))
   while has_page(edit input, sizes.allowance, page) {
     pages.unpack(input.buffered()[..sizes.allowance], top, edit cells) catch damage {
       fail BadPage.damaged(page, damage)
     }
 
+    if lookup is some(to_odds) { to_odds.apply(edit cells) }
     add(cells)
     input.skip(sizes.allowance)
     page += 1
