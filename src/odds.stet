@@ -36,6 +36,10 @@ spec fn miss(size: Int, certainty: Int, step: Int) -> Int {
 pub data Lookup { bytes: [u8; 8] }
 
 pub fn Lookup.new(table: Table, step: Step) -> Lookup {
+  claim every cell in 0..2 * table.top_confidence() + 2 {
+    i8.wrap(result.bytes[cell]) == in_steps(cell % 2, table.certainty(cell % 2, cell / 2), step)
+  }
+
   var bytes = [u8(0); 8]
   for confidence in 0..=table.top_confidence() {
     for guess in 0..2 {
@@ -49,6 +53,10 @@ pub fn Lookup.new(table: Table, step: Step) -> Lookup {
 
 // Replaces each unpacked cell by its log odds.
 pub simd fn Lookup.apply(self, edit cells: [u8]) {
-  bytes = @bytes
-  for edit cell in cells { cell = bytes[cell] }
+  proved require every cell in cells { cell < 8 }
+
+  // A cell's byte depends on nothing but its own guess and confidence.
+  claim every at, cell in old cells { cells[at] == @bytes[cell] }
+
+  for edit cell in cells { cell = @bytes[cell] }
 }

@@ -1,6 +1,7 @@
 // Sends a page through the packer and the unpacker. The claims here are the spec's rules about a
 // page, and need none of the format's terms.
 
+import ./odds { Lookup }
 import ./pages { Packer }
 import ./tables { Table }
 
@@ -43,4 +44,17 @@ pub fn send(
   }
 
   is_whole
+}
+
+// The same rules hold in log odds, for any cell that `send` may deliver for this reading.
+pub proof fn odds_keep_the_rules(table: Table, step: odds.Step, reading: u8, cell: u8) {
+  require cell % 2 == table.guess(reading) and cell / 2 <= table.confidence(reading)
+
+  spec bytes = Lookup(table, step).bytes
+  spec arrived = i8.wrap(bytes[cell])
+  spec with_all_detail =
+    i8.wrap(bytes[pages.cell_byte(table.guess(reading), table.confidence(reading))])
+
+  claim if table.guess(reading) == 0 { arrived > 0 } else { arrived < 0 }
+  claim arrived.abs() <= with_all_detail.abs()
 }
