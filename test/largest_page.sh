@@ -18,3 +18,7 @@ count_doubtful() {
 # The exact layer takes 10 + 2 * 29 + 3 bits. Each step in scale saves two, so 64 bits needs scale 4.
 [ "$(count_doubtful 9)" -eq 1 ]
 [ "$(count_doubtful 8)" -eq 16 ]
+
+# In log odds, a confident 1 is -18 and each of those doubtful ones is -2.
+"$PROGRAM" unpack coder.json packed --wear 0 --odds-step 50 | tr -d '\356' > doubtful
+head -c 16 /dev/zero | tr '\000' '\376' | cmp - doubtful

@@ -2,7 +2,7 @@
 # Checks the rules from outside, on a million cells at each stage: what `unpack` delivers is compared
 # with the saved tables, and both losses are worked out again and compared with the report. The
 # tables are compared with the samples' counts, and with a search for the best levels, unless
-# they were fitted.
+# they were fitted. The log odds from `--odds-step` are compared with a search of every size.
 import bisect
 import functools
 import itertools
@@ -110,6 +110,16 @@ def check_table(table, readings, written):
     )
 
 
+# One byte stands for each guess and confidence, on whole pages and cut ones alike.
+def check_odds(wear, packed, cells, certainty, step):
+    lookup = bytearray(256)
+    for cell, hundredths in certainty.items():
+        size = min(range(1, 128), key=lambda size: (abs(size * step - hundredths), size))
+        lookup[cell] = 256 - size if cell % 2 else size
+    odds = run("unpack", "coder.json", "--wear", wear, "--odds-step", step, stdin=packed)
+    assert odds == cells.translate(lookup), (wear, step)
+
+
 def check_stage(stage, allowance, reported_loss, reported_at_odds, is_fitted):
     wear, table = stage["wear"], stage["table"]
     assert table["boundaries"] == sorted(set(table["boundaries"]))
@@ -129,6 +139,9 @@ def check_stage(stage, allowance, reported_loss, reported_at_odds, is_fitted):
         exact = lookups[reading][1]
         assert cell % 2 == exact % 2, (wear, reading, cell)
         assert cell <= exact and certainty[cell] <= certainty[exact], (wear, reading, cell)
+
+    for step in (1, 2, 13, 50, 1000):
+        check_odds(wear, packed, cells, certainty, step)
 
     bands = [lookups[reading][0] for reading in readings]
     unknown = delivered_unknown_bits(bands, cells, written)
