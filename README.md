@@ -12,6 +12,7 @@ Build it with `stet build -o flashconf`. Then:
     ./flashconf check coder.json fresh           # prints its losses on other samples
     ./flashconf pack coder.json samples/3000.readings --wear 3000 --out packed
     ./flashconf unpack coder.json packed --out cells
+    ./flashconf unpack coder.json packed --wear 3000 --odds-step 50 --out odds
 
 `train` takes `--confidence-bits` (2), `--page-bytes` (4096), `--allowance` (a quarter over the
 page's bytes, guesses included) and `--fit`. Part of its report, for two bits at 3000 cycles:
@@ -84,6 +85,29 @@ It shows only the coder's own table for each stage in the folder, and doesn't sa
 fitted. Wrong guesses and shares go by the saved best guess. It exits with 2 for a stage that the
 coder lacks and with 1 for a stage that has no cells, and then prints no report.
 
+## Unpacking to log odds
+With `--wear` and `--odds-step`, `unpack` writes each cell as a signed byte of log odds:
+
+    ./flashconf unpack coder.json packed --wear 3000 --odds-step 50
+
+`--wear` names the table, and should be the stage that `pack` was given. `--odds-step` is what one
+count is worth, from 1 to 1000 hundredths of log odds. Either without the other exits with 2, as do a
+step out of range and a stage that the coder lacks.
+
+Positive favors 0 and negative favors 1. The size is the table's log odds for the guess and
+confidence that arrived, to the nearest step, and a tie goes to the smaller size. With a step of 50,
+the eight bands at 3000 cycles above give -26, -11, -5, -2, 2, 6, 11 and 23.
+
+Sizes stop at 127, and **are never 0**, since 0 has no sign and would lose the guess. Log odds of half
+a step or less give 1 or -1, which overstates them by up to a step.
+
+**To choose a step,** use your decoder's own unit, if it has one. Otherwise take the table's largest
+log odds, in hundredths, divide by the largest size that your decoder takes, and round up. For 13.09
+that's 11 if it takes up to 127, and 43 if it takes up to 31. For one step that suits every stage, go
+by the largest log odds of them all. A smaller step understates the surest cells once they reach 127.
+A larger one rounds more coarsely, so neighboring confidences may share a byte. Keep it under twice
+the table's smallest log odds if you can, so that every size is within half a step.
+
 ## Limits
 - **A reading is one byte, and a cell stores one bit.** The page coder is a JSON file that `pack` and
   `unpack` run, and isn't source code for a controller. A size is both the bits of confidence and the
@@ -101,6 +125,8 @@ coder lacks and with 1 for a stage that has no cells, and then prints no report.
   then arrive with a low confidence, so go by the log odds.
 - **A cut page has no odds of its own,** since a doubtful cell would then look more certain. `unpack`
   doesn't say which pages were cut, and the last column includes what their lowered odds cost.
+- **`unpack` can't tell if `--wear` is the wrong stage,** since a page doesn't record one. And the
+  report's losses are at the table's own log odds, before `--odds-step` rounds them.
 - **The samples are taken to have the real data's mix of zeros and ones.** Another mix shifts the
   best-guess boundary and the odds.
 - **Pages have no checksum.** That's the link's job. `unpack` only notices damage that breaks the
@@ -113,7 +139,7 @@ coder lacks and with 1 for a stage that has no cells, and then prints no report.
   band. A band's certainty is the natural log of the odds that its guess is right, in hundredths.
 - **A packed page** is exactly the allowance. Its format is at the top of src/pages.stet.
 - **An unpacked cell** is a byte: the guess, plus twice the confidence. Confidence 0 is the most
-  doubtful.
+  doubtful. With `--odds-step`, the byte is its log odds in steps, in two's complement.
 
 It exits with 1 if what's in a file is wrong, and with 2 for a wrong command line or a file that
 can't be read or written.
@@ -123,7 +149,8 @@ stream. `train` holds one stage in memory, and takes about 80 million cells a se
 `--fit` packs a stage's samples hundreds of times for each table that it fits. On the default
 samples that takes up to about 8 seconds on four cores, or 30 on one. It grows with the samples, to
 a minute on four cores for a stage of 134 million cells, and pages of a few bytes take up to eight
-times as long.
+times as long. `--odds-step` adds about a quarter to `unpack`'s time, or over half on the largest
+pages.
 
 ## What's proved
 These hold for every table, fitted or not, every page of up to 2^30 cells, and every allowance that
@@ -136,6 +163,12 @@ src/round_trip.stet.
   and packing always ends without a panic.
 - **Detail isn't dropped silently.** The packer reports a page as cut just when some cell arrives
   with less than its confidence. None does at an allowance of four times the page's bytes, plus five.
+
+These hold for every table and step, and are proved in src/odds.stet and src/round_trip.stet.
+- **Log odds keep the guess and add no certainty to a cut page.** A cell's byte is positive for a
+  guess of 0 and negative for a 1, and is no larger in size than it would be with all of its detail.
+- **A byte's size is the nearest to the table's log odds,** of those from 1 to 127, and the smaller
+  in a tie. It depends only on the guess and confidence that arrived, and not on the rest of the page.
 
 Also:
 - The unpacker ends without a panic on any bytes, and accepts just the pages that follow the format,
@@ -178,5 +211,8 @@ out. Damage that still follows the format can change a guess or raise a confiden
   On generated samples, `bits lost` is always between the loss with no limit and that of the guesses
   alone. In every row, `at table's odds` is what a plain decoder loses on the unpacked cells, and is
   never less than `bits lost`.
+- **`unpack` converts every page, with the stage and step that it's given.** A script compares its
+  log odds with its plain cells, on whole and cut pages of plain and fitted tables. Its refusals are
+  tested too.
 - Reading and writing files, cutting a stream into pages, and which message a damaged page gets are
   only tested. The sizes in a coder are checked as it's read, and again for each page.
