@@ -153,36 +153,43 @@ times as long. `--odds-step` adds about a quarter to `unpack`'s time, or over ha
 pages.
 
 ## What's proved
-These hold for every table, fitted or not, every page of up to 2^30 cells, and every allowance that
-has room for the guesses. They're proved of the tuned packer and unpacker themselves, in
-src/round_trip.stet.
+**Packing and unpacking.** These hold for every table, fitted or not, every page of up to 2^30 cells,
+and every allowance that has room for the guesses. The claims are in src/round_trip.stet, and are
+about the code that `pack` and `unpack` really run.
 - **Every guess arrives exactly.** The unpacker accepts every page that the packer makes.
-- **Dropping detail never makes a cell look more certain.** No cell arrives with more confidence than
-  the table gives its reading, or with more certainty than its reading's band has.
-- **A page fits its allowance.** The size that's worked out for a layer is the size that's written,
-  and packing always ends without a panic.
-- **Detail isn't dropped silently.** The packer reports a page as cut just when some cell arrives
-  with less than its confidence. None does at an allowance of four times the page's bytes, plus five.
+- **Dropping detail never makes a cell look more certain.** No cell arrives with a higher confidence,
+  or higher log odds, than the table gives its reading.
+- **A page fits its allowance,** and packing it always ends without a crash.
+- **A page counts as cut just when some cell arrives with a lowered confidence.** Adding those pages
+  up, for `pack`'s message and the report, is only tested.
+- **No page is cut at an allowance of four times the page's bytes, plus five.** At any smaller one,
+  such as the default, it's only tested that the room is used to send detail.
 
-These hold for every table and step, and are proved in src/odds.stet and src/round_trip.stet.
-- **Log odds keep the guess and add no certainty to a cut page.** A cell's byte is positive for a
-  guess of 0 and negative for a 1, and is no larger in size than it would be with all of its detail.
-- **A byte's size is the nearest to the table's log odds,** of those from 1 to 127, and the smaller
-  in a tie. It depends only on the guess and confidence that arrived, and not on the rest of the page.
+**Unpacking to log odds.** These hold for every table and step. The claims are in src/odds.stet and
+src/round_trip.stet.
+- **A cell's byte keeps its guess.** It's positive for a guess of 0 and negative for a 1.
+- **Its size is the number of steps from 1 to 127 that's nearest to the table's log odds,** and the
+  smaller in a tie. It depends only on the guess and confidence that arrived.
+- **Dropping detail never makes its size larger.**
 
-Also:
-- The unpacker ends without a panic on any bytes, and accepts just the pages that follow the format,
-  as src/page_format.stet states it.
-- Every trained or fitted table has strictly increasing boundaries, and never gives a lower
-  confidence a higher certainty for the same guess. A table in a file is checked for both as it's
-  read.
+**Tables and the rest.**
+- A table's boundaries are strictly increasing. That's proved of plain tables. A fitted table is
+  checked each time that one is made, and a table in a file is checked as it's read.
+- A higher confidence never has lower log odds for the same guess. That's proved of plain and fitted
+  tables, and a table in a file is checked as it's read.
 - A reading's guess and confidence are those of the band that it's in.
-- Looking up a stage in a coder gives that stage's table, with as many levels as `unpack` expects.
-- `check` uses files only to read them.
-- `--fit` keeps a plain table that it finds to cut no page.
+- Looking up a stage in a coder gives that stage's table.
+- The unpacker ends without a crash on any bytes, and accepts just the pages that follow the format
+  in src/page_format.stet.
+- `check` changes no file.
+- `--fit` keeps the plain table if its count of cut pages is 0.
 
-The proofs stop at a page in memory, and assume that it arrives undamaged and that memory doesn't run
-out. Damage that still follows the format can change a guess or raise a confidence.
+**Where the proofs stop.** They cover one page in memory, and assume that memory doesn't run out.
+- The page has to arrive undamaged. Damage that still follows the format can change a guess or raise
+  a confidence.
+- `unpack` has to get the same coder and stage as `pack` did, and it can't check that. With another,
+  such as a coder that's been trained again, cells can get much higher log odds than they should.
+- "Certain" means by the table's log odds. That those match the samples is only tested.
 
 ## What's only tested or checked at run time
 - **The packer blurs no more than it has to, for its codes.** It takes a code's width from the mean
@@ -210,7 +217,8 @@ out. Damage that still follows the format can change a guess or raise a confiden
 - **The reported losses are real.** A separate script works both out again from what `unpack` writes.
   On generated samples, `bits lost` is always between the loss with no limit and that of the guesses
   alone. In every row, `at table's odds` is what a plain decoder loses on the unpacked cells, and is
-  never less than `bits lost`.
+  never less than `bits lost`. Both count each cell as its band's mix of zeros and ones, so a real
+  decoder can lose more if the wrong guesses gather on pages that aren't cut.
 - **`unpack` converts every page, with the stage and step that it's given.** A script compares its
   log odds with its plain cells, on whole and cut pages of plain and fitted tables. Its refusals are
   tested too.
