@@ -42,3 +42,44 @@ The worst come first. Samples are `simulate`'s default ones, changed as describe
 7. **A lopsided mix in the samples moves the best guess.** Trained at wear 3000 with nine ones to each
    zero, a coder guesses 7,555 of the even samples' cells wrong, against 4,228. Nothing in the report
    shows the mix.
+
+## 2027-01-09, at 1b96363
+**No bug found.** This review looked where the one above didn't, at the same code.
+
+### What was tried
+- `check` with 12,000 generated coders on samples that they weren't trained on, with log odds from 0
+  to 655.35, boundaries at the ends of the scale, and partial last pages. A separate packer and model
+  agreed on every column of all 72,823 rows, and no row broke rule 6 or 7.
+- `--fit` against a random search that moves up to three boundaries at once, in 14 cases. It was
+  beaten twice, by 0.7% at most. On fresh samples, a fitted coder never lost more than the plain one,
+  in 75 choices of stage, sample size and allowance, and nine with up to a sixth more wear.
+- `--fit` on wide, heavy-tailed, lopsided and drifting cells. The slowest had 1% of their readings
+  random, and took 23 s on four cores for one stage of the default size.
+- A stage of 4.8 billion cells through `simulate`, `train`, `pack` and `unpack`, a folder of 2,000
+  stages, and wear 0 and 4294967295.
+- Sockets, non-blocking pipes, one page at a time, standard input that's partly read, descriptors and
+  pipes as `--out`, a file size limit, names that are long or aren't UTF-8, and stray files among the
+  samples.
+- Signals during `pack` and `simulate`, and three of either at once on one output. No file was left
+  half written under its own name, though even Ctrl-C can leave a hidden `.saving~` file beside it.
+
+### More gaps that could hurt, for the owner to decide
+The program gives no warning in any of these. The worst come first, and samples are as above.
+
+8. **Samples whose bits don't match their readings train, and seem to lose less.** Reverse the bits in
+   each byte of `3000.bits`, as a tool that writes the highest bit first would. `train` exits with 0,
+   and the starred row loses 22.0 in place of 129.7. The coder guesses 92% of proper samples' cells
+   wrong. The report does show 4,190,130 of 8,388,608 guessed wrong, and log odds near 0. Should
+   `train` refuse a best guess that's no better than chance could give?
+9. **With the default options, worn cells can do worse than with no confidence at all.** At wear 10000
+   every page is cut, and a decoder at the table's odds loses 97490.1, where the guesses alone lose
+   56158.8. README.md says that this can happen, and `--fit` brings it to 16127.4. Should `train` warn?
+10. **A few stray readings cost most of what the confidence is worth.** Make 1% of the readings at
+    wear 3000 random. Two bits then lose 10505.7 with no limit, which is 73.7% of the guesses' loss.
+    Four bands on each side of the same best guess could lose 1996.4, if an outer one were allowed to
+    be more doubtful. Rule 5 forbids that, but README.md's "keeps the most evidence" doesn't say so.
+11. **A named pipe as `--out` gets its pages late.** `pack -o fifo` wrote nothing until it had been
+    given 13 pages, and `unpack` holds pages back too. So a test bench that sends one page and waits
+    for it hangs. With `> fifo`, each page arrives at once. README.md only says that both stream.
+12. **Samples with no wrong guess give too good a report.** With `--bytes 16384` at wear 1000, the
+    starred row's last column is 22.1, and `check` gives 119.9 on fresh samples. NOTES.md names this.
