@@ -647,14 +647,51 @@ fn read_signed(path: Str) -> List<Int> {
   bytes.map(byte => Int(i8.wrap(byte)))
 }
 
+// A coder with a band for each of the readings "a" to "h", and eight cells to a page.
+fn write_lettered_coder() {
+  write_file(
+    "coder.json",
+    `{"sizes":{"page_bytes":1,"allowance":8},"stages":[`
+      + `{"wear":3000,"table":{"low_bit":1,"boundaries":[98,99,100,101,102,103,104],`
+      + `"certainties":[1309,563,258,76,85,288,566,1157]}}]}`,
+  )
+}
+
+test "pages from a pipe can't replace a file that holds bytes" with scenarios {
+  with_tool(() => {
+    write_lettered_coder()
+    write_file("r", "abcdefgh")
+    result = run_command("pack coder.json --wear 3000 --out r", input: "abcdefgh")
+    expect read_file("r") == "abcdefgh"
+    expect result == refusal(
+      2,
+      "--out already holds bytes, and may be where the pages come from; "
+        + "name a new file, remove this one first, or read the pages from a regular file",
+    )
+  })
+}
+
+test "pages from a file can replace another, and those from a pipe can fill an empty one"
+    with scenarios {
+  with_tool(() => {
+    write_lettered_coder()
+    write_file("r", "abcdefgh")
+    write_file("packed", "older pages")
+    expect run_command("pack coder.json r --wear 3000 --out packed") == CommandResult {}
+    expect run_command("unpack coder.json packed")
+      == CommandResult { stdout: "\u{7}\u{5}\u{3}\u{1}\0\u{2}\u{4}\u{6}" }
+
+    write_file("empty", "")
+    expect run_command("pack coder.json --wear 3000 --out empty", input: "hgfedcba")
+      == CommandResult {}
+    expect run_command("unpack coder.json empty")
+      == CommandResult { stdout: "\u{6}\u{4}\u{2}\0\u{1}\u{3}\u{5}\u{7}" }
+  })
+}
+
 test "unpack gives each band's log odds in steps" with scenarios {
   with_tool(() => {
-    write_file(
-      "coder.json",
-      `{"sizes":{"page_bytes":1,"allowance":8},"stages":[`
-        + `{"wear":3000,"table":{"low_bit":1,"boundaries":[98,99,100,101,102,103,104],`
-        + `"certainties":[1309,563,258,76,85,288,566,1157]}}]}`,
-    )
+    write_lettered_coder()
     expect run_command("pack coder.json --wear 3000 --out packed", input: "abcdefgh")
       == CommandResult {}
     expect run_command("unpack coder.json packed --wear 3000 --odds-step 50 --out odds")
