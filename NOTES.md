@@ -35,6 +35,7 @@
     confidence that arrived. A tie goes to the smaller size.
 14. Two cells that arrive with the same guess and confidence get the same byte, whether or not their
     pages were cut.
+15. `--out` never replaces the file that the pages came from, even through a pipe.
 
 Rules 1 to 4 hold for fitted tables too, and rules 1 and 2 for the bytes that `--odds-step` gives.
 
@@ -70,4 +71,7 @@ Rules 1 to 4 hold for fitted tables too, and rules 1 and 2 for the bytes that `-
 - `pack` says on standard error how many pages dropped detail, and still exits with 0.
 - A page has at most 2^30 cells, and an allowance is at most the size of the page's fine readings.
 - `simulate` never replaces a file, and `--out` can't be one of the inputs, even one that's
-  redirected to standard input. What's behind a pipe can't be seen.
+  redirected to standard input.
+- If the pages don't come from a regular file, `--out` is checked after the coder and its stage, and
+  again just before it's replaced. So a file that gets its bytes during the run is kept too, with the
+  same refusal. Standard output and standard error are allowed whatever they already hold.

@@ -141,6 +141,11 @@ the table's smallest log odds if you can, so that every size is within half a st
 - **An unpacked cell** is a byte: the guess, plus twice the confidence. Confidence 0 is the most
   doubtful. With `--odds-step`, the byte is its log odds in steps, in two's complement.
 
+`--out` can't be one of the inputs. A pipe hides its source, so when `pack` or `unpack` reads its
+pages from anything but a regular file, `--out` can't be any regular file that already holds bytes.
+That exits with 2 before a page is read. Name a new file, remove the old one first, or read the pages
+from a regular file, named or redirected. Empty files, devices, pipes and standard output are allowed.
+
 It exits with 1 if what's in a file is wrong, and with 2 for a wrong command line or a file that
 can't be read or written.
 
@@ -222,5 +227,7 @@ src/round_trip.stet.
 - **`unpack` converts every page, with the stage and step that it's given.** A script compares its
   log odds with its plain cells, on whole and cut pages of plain and fitted tables. Its refusals are
   tested too.
+- **`--out` never replaces the file that the pages came from.** A script tries each input by each of
+  its names, read directly, redirected and through each kind of pipe.
 - Reading and writing files, cutting a stream into pages, and which message a damaged page gets are
   only tested. The sizes in a coder are checked as it's read, and again for each page.

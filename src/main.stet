@@ -8,6 +8,7 @@ import ./coders { Coder, PageBytes, Sizes, Stage }
 import ./evidence { Samples, Wear }
 import ./fitting { Trial }
 import ./odds { Lookup }
+import ./outputs { WouldReplace }
 import ./reports { Entry }
 import ./sample_files
 import ./simulation
@@ -213,7 +214,7 @@ fn run_pack(options: Pack) {
   table = saved_table(coder, options.wear)
 
   var input = io.reader_or_stdin(file), summary = transfer.Summary {}
-  io.save_or_print(out, add => summary = transfer.pack(edit input, table, coder.sizes, add))
+  outputs.write(out, file, add => summary = transfer.pack(edit input, table, coder.sizes, add))
   if summary.cut_count > 0 {
     Log.line("flashconf: {summary.cut_count} of {summary.page_count} pages dropped some detail")
   }
@@ -229,8 +230,9 @@ fn run_unpack(options: Unpack) {
   }
 
   var input = io.reader_or_stdin(file)
-  io.save_or_print(
+  outputs.write(
     out,
+    file,
     add => transfer.unpack(edit input, coder.top_confidence(), coder.sizes, lookup, add),
   )
 }
@@ -248,7 +250,9 @@ fn run(command: Command) {
 fn main() -> u8 {
   command = cli.read<Command>("flashconf") catch e { return cli.report(e) }
   run(command) catch e {
-    exit_code: u8 = if e is io.Error(_) | Refusal(:output_is_input | :no_such_stage(_, _)) {
+    exit_code: u8 = if e is io.Error(_)
+        | WouldReplace(_)
+        | Refusal(:output_is_input | :no_such_stage(_, _)) {
       2
     } else {
       1

@@ -607,12 +607,19 @@ test "pack and unpack refuse bad input, and leave the output as it was" with sce
     write_file("out", "earlier")
     expect run_command("pack coder in --wear 8 -o out")
       == refusal(2, "the coder has no table for wear 8, only for [7]")
-    expect run_command("pack coder --wear 7 -o out", input: "a".repeat(17))
-      == refusal(1, "page 2 has only 1 of its 16 bytes")
-    expect run_command("unpack coder - -o out", input: "ab")
-      == refusal(1, "page 1 has only 2 of its 3 bytes")
-    expect run_command("unpack coder -o out", input: "ab\0abc")
-      == refusal(1, "page 2 is damaged: a layer runs past its allowance")
+    write_file("empty", "")
+    for (command, input, message) in [
+      ("pack coder --wear 7", "a".repeat(17), "page 2 has only 1 of its 16 bytes"),
+      ("unpack coder", "ab", "page 1 has only 2 of its 3 bytes"),
+      ("unpack coder", "ab\0abc", "page 2 is damaged: a layer runs past its allowance"),
+    ] {
+      write_file("bad", input)
+      expect run_command("{command} bad -o out") == refusal(1, message)
+      expect run_command("{command} -o empty", input: input) == refusal(1, message)
+      expect run_command("{command} - -o new", input: input) == refusal(1, message)
+    }
+
+    expect read_file("empty") == "" and read_file("new") is none
     expect run_command("{each("pack --wear 7", "unpack")} coder in -o {each("in", "coder")}")
       == refusal(2, "--out is one of the inputs")
 
@@ -774,8 +781,10 @@ test "with log odds, unpack refuses bad input as it does without them" with scen
     )
     expect run_command(command, input: two_bit_page + rest)
       == CommandResult { ..refusal(1, message), stdout: first_page }
-    expect run_command("{command} - -o out", input: two_bit_page + rest) == refusal(1, message)
-    expect read_file("out") == "earlier"
+    expect run_command("{command} - -o new", input: two_bit_page + rest) == refusal(1, message)
+    write_file("bad", two_bit_page + rest)
+    expect run_command("{command} bad -o out") == refusal(1, message)
+    expect read_file("out") == "earlier" and read_file("new") is none
   })
 }
 

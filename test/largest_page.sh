@@ -10,6 +10,7 @@ table='{"low_bit":1,"boundaries":[1,2,3],"certainties":[900,100,100,900]}'
 count_doubtful() {
   sizes="{\"page_bytes\":$page_bytes,\"allowance\":$((page_bytes + $1))}"
   echo "{\"sizes\":$sizes,\"stages\":[{\"wear\":0,\"table\":$table}]}" > coder.json
+  rm -f packed
   { head -c $((cells - 1)) /dev/zero; printf '\001'; } | "$PROGRAM" pack coder.json --wear 0 -o packed
   [ "$(wc -c < packed)" -eq $((page_bytes + $1)) ] || return 1
   "$PROGRAM" unpack coder.json packed | tr -d '\003' | wc -c
