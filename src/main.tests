@@ -493,6 +493,95 @@ test "train warns without --out too, but not if it refuses another stage" with s
   })
 }
 
+fn mismatch(wear: Int) -> CommandResult {
+  refusal(
+    1,
+    "at wear {wear}, the bits may not match the readings: the best guess is wrong "
+      + "more than nine tenths as often as always guessing the commoner bit",
+  )
+}
+
+test "train refuses a stage whose bits were written highest first, which check still reports on"
+    with scenarios {
+  with_tool(() => {
+    readings = "zKgjeDHiqLl>k@BfiQjAfo`_nFejbdGhfrDJEHJZjT<[eEJjidRNnmMxe?gEC?=^"
+      + "iHeNNj>acJNcNBech;ijdFpbrhs?pb?nmPdhf>op]hc?R^kkgZolfcHod]Hfm@i["
+      + "hIE@r]GgmihEOV_kzCidXifgshQfDdCddqjNPBVihdgQK^jjhEhLDm;aq8ABbA:m"
+      + "jmfkFmEigeGkADkgpNlEN>Ctfj`d@RHdmLmhecLon3RNileibErafbkipGIkQphf"
+      + "[EIogQTgeeaiid`b^C?KA:SQ^[7cRhGacON@KMdr[IXeJhCrZkkZ@iamjhi_EE[l"
+      + "cvWPR8cdhfP?DPcnftH`dJlefAndPREec;Fh?iqnphKlD]kshdqk;[<XfaQ9CKGU"
+      + "kGv5NidjaoVClhOhZAiSn`>gVFPSDhiiciSd@j9gelEjEAmshndEqgEXgaaXGK?i"
+      + "fBLh>vcuaEeeaFDjkkbgJm@[acFCENoceMgQa`FhvCAIjFhjnmmpKEcimEAFeEga"
+    bits = "bj\u{a}B|fLzZ6\"H\"\u{18}@$N\u{18}\u{12}Tx\u{18}"
+      + "ZnP4zpB\u{e}\u{2}\u{16}f\u{0}~T>R\u{10}08<$r"
+      + "\u{16}\u{14}P|\u{1a}LJ\u{1e}T4Hp\u{16}bP<J.0."
+    write_file("s/1000.readings", readings)
+    write_file("s/1000.bits", bits)
+    write_file("s/3000.readings", readings)
+    write_file("s/3000.bits", bits)
+    expect run_command("train s --out coder.json").exit_code == 0
+    coder = read_file("coder.json")
+
+    write_file("s/3000.bits", bits.bytes.map(byte => byte.reverse_bits()))
+    expect run_command("train s --out coder.json{each("", " --fit")}") == mismatch(3000)
+    expect read_file("coder.json") == coder
+
+    checked = run_command("check coder.json s")
+    expect checked.exit_code == 0 and checked.stderr == ""
+    expect checked.stdout.contains("Wear 3000: 512 cells")
+  })
+}
+
+test "a best guess that's wrong exactly nine tenths as often still trains" with scenarios {
+  with_tool(() => {
+    // Always guessing the same bit is wrong for 20 cells, and here the best guess is for 19.
+    write_file("s/7.bits", List.filled(5, u8(0x0f)))
+    write_file("s/7.readings", "aaaaaaaaaaaaaaaaaaazaazzzzzzzzzzzzzzzzzz")
+    expect run_command("train s --page-bytes 5 --allowance 40") == mismatch(7)
+
+    write_file("s/7.readings", "aaaaaaaaaaaaaaaaaaazazzzzzzzzzzzzzzzzzzz")
+    report = """
+      Wear 7: 40 cells, 18 guessed wrong
+
+      One bit of confidence
+        readings  guess  confidence  log odds
+           0-108      1           1      0.19
+         109-109      1           0      0.00
+         110-110      0           0      0.00
+         111-255      0           1      0.19
+
+        allowance  bits lost  share  pages cut  at table's odds
+                5        0.0      -        1/1           7225.5
+                6        0.0      -        1/1           7225.5
+                7        0.0      -        0/1             20.3
+             * 40        0.0      -        0/1             20.3
+         no limit        0.0      -        0/1             20.3
+
+      Two bits of confidence
+        readings  guess  confidence  log odds
+           0-106      1           3      0.19
+         107-107      1           2      0.00
+         108-108      1           1      0.00
+         109-109      1           0      0.00
+         110-110      0           0      0.00
+         111-111      0           1      0.00
+         112-112      0           2      0.00
+         113-255      0           3      0.19
+
+        allowance  bits lost  share  pages cut  at table's odds
+                5        0.0      -        1/1           7225.5
+                6        0.0      -        1/1           7225.5
+                7        0.0      -        1/1           7225.5
+             * 40        0.0      -        0/1             20.3
+         no limit        0.0      -        0/1             20.3
+
+      """
+
+    expect run_command("train s --page-bytes 5 --allowance 40")
+      == CommandResult { stdout: legend + report }
+  })
+}
+
 // A few cells on a few readings, so that levels are often spare, empty or tied.
 data CoarseStage {
   seed: u32,
