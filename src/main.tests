@@ -646,6 +646,69 @@ test "train warns of just the stages whose saved tables mislead, in order of wea
   })
 }
 
+// Cells on four readings, only some of which have anything to do with the bits that were written.
+data WeakStage {
+  seed: u32,
+  byte_count: Int where 1 <= it <= 12,
+  ones_in_8: Int where 1 <= it <= 7,
+  matched_in_8: Int where 0 <= it <= 4,
+  low_bit: tables.Bit,
+  is_at_scale_end: Bool,  // which leaves no room for two bits of confidence
+}
+
+// Returns each cell's reading and its written bit.
+fn WeakStage.cells(self) -> List<(u8, Int)> {
+  var rng = random.new(@seed)
+  List.filled_by(8 * @byte_count, _ => {
+    bit = Int(rng.below(8) < @ones_in_8)
+    is_high = if rng.below(8) < @matched_in_8 { bit != @low_bit } else { rng.below(2) == 0 }
+    (u8(100 * Int(not @is_at_scale_end) + 2 * Int(is_high) + rng.below(2)), bit)
+  })
+}
+
+fn count_wrong(cells: [(u8, Int)], guess: fn(u8) -> Int) -> Int {
+  cells.count(((reading, bit)) => guess(reading) != bit)
+}
+
+test "train saves a table just if its guess avoids a tenth of a constant guess's mistakes" (
+  stage: WeakStage,
+  fit_to: Room?,
+) with scenarios {
+  with_tool(() => {
+    cells = stage.cells()
+    var written = List.filled(stage.byte_count, u8(0))
+    for at, (_, bit) in cells { written[at / 8] |= u8(bit) << (at % 8) }
+    write_file("s/8.readings", cells.map(cell => cell.0))
+    write_file("s/8.bits", written)
+    write_stuck_stage("7")  // It has a warning, which a refusal has to hold back.
+    write_file("coder", "earlier")
+
+    constant = min(count_wrong(cells, _ => 0), count_wrong(cells, _ => 1))
+    var fewest = constant
+    for (boundary, _) in cells {
+      wrong = count_wrong(cells, reading => Int(reading >= boundary))
+      fewest = min(fewest, min(wrong, cells.size - wrong))
+    }
+
+    fit = fit_to.map(room => " --fit {room.options()}") else ""
+    result = run_command("train s -o coder{fit}")
+    saved = read_file("coder") else panic("it's never removed")
+    if fewest == constant {
+      expect result == refusal(1, "at wear 8, {Untrainable.no_evidence.message}")
+    } else if 10 * fewest > 9 * constant {
+      expect result == mismatch(8)
+    } else if stage.is_at_scale_end {
+      expect result == refusal(1, "at wear 8, {Untrainable.no_room.message}")
+    } else {
+      expect result.exit_code == 0
+      table = json.decode<Coder>(saved).stages[1].table
+      expect 10 * count_wrong(cells, reading => table.guess(reading)) <= 9 * constant
+    }
+
+    expect (saved == "earlier") == (result.exit_code != 0)
+  })
+}
+
 // Saves the hand-worked table as "coder", and two pages of its readings as "in".
 fn write_hand_coder(allowance: Int) {
   write_hand_stage("7")

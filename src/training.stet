@@ -12,7 +12,19 @@ pub table Untrainable | message: Literal {
 // Readings below the boundary are guessed to be `low_bit`, and the rest to be the other bit.
 data Guess { low_bit: Bit, boundary: Boundary }
 
+// How many cells are guessed wrong, if those below the boundary are taken for `low_bit`.
+spec fn wrong_count(tallies: Histogram, low_bit: Bit, boundary: Boundary) -> Int {
+  tallies[..boundary].sum(tally => if low_bit == 0 { tally.ones } else { tally.zeros })
+    + tallies[boundary..].sum(tally => if low_bit == 0 { tally.zeros } else { tally.ones })
+}
+
 pub fn train(tallies: Histogram, bits: ConfidenceBits) -> Table fails Untrainable {
+  // The table is wrong at most nine tenths as often as always guessing the commoner bit.
+  claim if succeeds {
+    10 * wrong_count(tallies, result.low_bit, result.guess_boundary())
+      <= 9 * min(tallies.sum(tally => tally.zeros), tallies.sum(tally => tally.ones))
+  }
+
   Guess { low_bit, boundary } = best_guess(tallies) else fail Untrainable.no_evidence
   level_count = if bits == 1 { 2 } else { 4 }
   (below, above) = (tallies[..boundary].reversed(), tallies[boundary..])
