@@ -36,15 +36,17 @@
 14. Two cells that arrive with the same guess and confidence get the same byte, whether or not their
     pages were cut.
 15. `--out` never replaces the file that the pages came from, even through a pipe.
+16. `train` saves no table whose best guess is wrong more than nine tenths as often as always guessing
+    the commoner bit. Exactly nine tenths still trains.
 
 Rules 1 to 4 hold for fitted tables too, and rules 1 and 2 for the bytes that `--odds-step` gives.
 
 ## Other rules that a user would notice
 - The best-guess boundary is the same at every size. The samples decide whether low readings mean 1
   or 0. Of boundaries that tie for the fewest wrong guesses, the middle one wins.
-- Training refuses a stage if no boundary guesses better than always guessing the same bit, or if the
-  best-guess boundary leaves a side fewer readings than levels. If only the other size lacks room,
-  the report omits it.
+- Training refuses a stage if no boundary guesses better than always guessing the same bit, if its
+  best guess breaks rule 16, or if the best-guess boundary leaves a side fewer readings than levels,
+  and gives the first of those reasons. If only the other size lacks room, the report omits it.
 - In a plain table, stuck cells far from the boundary share the top level and lower its certainty,
   unless a side's working cells are too near the boundary to reach that level. Stuck cells then have
   it to themselves, as they may in a fitted table, which `train` then warns of.

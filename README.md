@@ -56,6 +56,12 @@ saves such a table and exits with 0, but warns of each such stage on standard er
 
 `bits lost` can then be 0.0, so go by the last column, and try one bit of confidence or finer readings.
 
+`train` refuses a stage whose best guess is wrong more than nine tenths as often as always guessing the
+commoner bit would be, as when each byte's bits are in the wrong order. It exits with 1, prints no
+report and leaves `--out` as it was. `check` still reports on such samples.
+
+    flashconf: at wear 3000, the bits may not match the readings: ...
+
 ## Fitting the boundaries to the allowance
 The plain table keeps the most evidence, whether or not its detail fits. Use `--fit` when the
 starred row has cut pages and your decoder takes the table's odds. It searches for boundaries that
@@ -129,6 +135,9 @@ the table's smallest log odds if you can, so that every size is within half a st
   report's losses are at the table's own log odds, before `--odds-step` rounds them.
 - **The samples are taken to have the real data's mix of zeros and ones.** Another mix shifts the
   best-guess boundary and the odds.
+- **`train` can't always tell if the bits match the readings.** Small samples can pass by chance, and
+  so can partly mismatched ones. Proper but very lopsided ones can be refused, since always guessing
+  the commoner bit is then hard to beat.
 - **Pages have no checksum.** That's the link's job. `unpack` only notices damage that breaks the
   format, so it never notices a flipped guess.
 
@@ -182,6 +191,9 @@ src/round_trip.stet.
   checked each time that one is made, and a table in a file is checked as it's read.
 - A higher confidence never has lower log odds for the same guess. That's proved of plain and fitted
   tables, and a table in a file is checked as it's read.
+- A plain table's best guess is wrong at most nine tenths as often as always guessing the commoner
+  bit, by the counts that it's trained on. Counting the samples, that a fitted table keeps that guess,
+  and that `train` refuses no more than it should are only tested.
 - A reading's guess and confidence are those of the band that it's in.
 - Looking up a stage in a coder gives that stage's table.
 - The unpacker ends without a crash on any bytes, and accepts just the pages that follow the format

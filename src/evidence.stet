@@ -33,6 +33,9 @@ pub fn unknown_bits_among(zeros: F64, ones: F64) -> F64 {
 }
 
 pub fn total(groups: [Tally]) -> Tally {
+  claim result.zeros == groups.sum(group => group.zeros)
+  claim result.ones == groups.sum(group => group.ones)
+
   var sum = Tally {}
   for group in groups { sum = sum.plus(group) }
   sum

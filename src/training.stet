@@ -6,11 +6,17 @@ import ./tables { Bit, Boundary, ConfidenceBits, Table }
 
 pub table Untrainable | message: Literal {
   no_evidence         | "no boundary guesses the written bits better than always guessing the same"
+  mismatch            | "the bits may not match the readings: the best guess is wrong more than nine tenths as often as always guessing the commoner bit"
   no_room             | "the best-guess boundary is too near the end of the scale for the levels"
 }
 
 // Readings below the boundary are guessed to be `low_bit`, and the rest to be the other bit.
 data Guess { low_bit: Bit, boundary: Boundary }
+
+fn Guess.wrong(self, tallies: Histogram) -> Int {
+  evidence.total(tallies[..@boundary]).wrong(@low_bit)
+    + evidence.total(tallies[@boundary..]).wrong(1 - @low_bit)
+}
 
 // How many cells are guessed wrong, if those below the boundary are taken for `low_bit`.
 spec fn wrong_count(tallies: Histogram, low_bit: Bit, boundary: Boundary) -> Int {
@@ -25,7 +31,11 @@ pub fn train(tallies: Histogram, bits: ConfidenceBits) -> Table fails Untrainabl
       <= 9 * min(tallies.sum(tally => tally.zeros), tallies.sum(tally => tally.ones))
   }
 
-  Guess { low_bit, boundary } = best_guess(tallies) else fail Untrainable.no_evidence
+  guess = best_guess(tallies) else fail Untrainable.no_evidence
+  all = evidence.total(tallies)
+  if 10 * guess.wrong(tallies) > 9 * min(all.zeros, all.ones) { fail Untrainable.mismatch }
+
+  Guess { low_bit, boundary } = guess
   level_count = if bits == 1 { 2 } else { 4 }
   (below, above) = (tallies[..boundary].reversed(), tallies[boundary..])
   if below.size < level_count or above.size < level_count { fail Untrainable.no_room }
@@ -66,6 +76,7 @@ pub fn is_in_order(table: Table, tallies: Histogram) -> Bool {
 fn boundaries_around(middle: Boundary, below: [Size], above: [Size]) -> List<Boundary> {
   proved require levels.are_starts(below, middle), levels.are_starts(above, reading_count - middle)
   claim result.size == below.size + above.size - 1 and tables.is_strictly_increasing(result)
+  claim result[below.size - 1] == middle
 
   count_below = below.size - 1
   List.filled_by(count_below + above.size, i => {
@@ -86,13 +97,13 @@ fn best_guess(tallies: Histogram) -> Guess? {
   var fewest = min(all.zeros, all.ones), ties = List<Guess>()
   for low_bit in 0..=1 {
     for boundary in 1..reading_count {
-      wrong = evidence.total(tallies[..boundary]).wrong(low_bit)
-        + evidence.total(tallies[boundary..]).wrong(1 - low_bit)
+      guess = Guess { low_bit, boundary }
+      wrong = guess.wrong(tallies)
       if wrong < fewest {
         fewest = wrong
-        ties = [Guess { low_bit, boundary }]
+        ties = [guess]
       } else if wrong == fewest and not ties.is_empty() {
-        ties.push(Guess { low_bit, boundary })
+        ties.push(guess)
       }
     }
   }
