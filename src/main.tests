@@ -493,6 +493,81 @@ test "train warns without --out too, but not if it refuses another stage" with s
   })
 }
 
+fn odds_warning(wear: Int) -> Text {
+  "flashconf: at wear {wear}, the table's odds lose more than the guesses alone; "
+    + "try --fit or a larger --allowance\n"
+}
+
+test "train warns if its cut pages lose more than the guesses alone, and still saves its table"
+    with scenarios {
+  with_tool(() => {
+    write_file(
+      "s/9000.readings",
+      "[fRQKD[^h`cefKR_iJJVQbIfg^hFRCZne^[[R`ci[Uic[jjj`ikFJS<ZjL___`Pn"
+        + "fFdHR:a`YcbiGBkhm`eXNJK^^acIQIP[g^L`[EDghEG_aJ_eVM]E8DcaXNKQUGlX"
+        + "fJcefCPqaL_c^cldrhfeTadadgfIcQfajG]Hc^]]ieQ>caSenMCbde^hahRbccIW"
+        + "abYMAHYglNc]jIPdblMFdLCsV^SjnGP[ae_kOAFd[QZ_ZT[nfd@LJi_o[`dTRhV_"
+        + "dfmKYfhaVAR]_Oo]jJCGTFOifHCcF;W[kThjp^?`[?CFrJIhe_FIUeBhbFVDbJNc"
+        + "oGeboCDYgecZL_C[sgdMdNL`bZjMJEidaMDZGcEpjNCfcl`Y^QFZo_Xm^kYIaK`n"
+        + "cAc_@nHdTE]CFffje@NfBHaecePibn=bj`dILcPk_CNIHZ`]gcXZN[eghF_XDMM]"
+        + "hHZKG=JagTTjKg``d^i<NbImhipkUe[cid`QbHQYfLdbdMfmdiM[iZ]hoQeSkdH[",
+    )
+    write_file(
+      "s/9000.bits",
+      "< ^x\u{10}\u{2}xB:0xxd&:&"
+        + "b\u{2}\u{10}(\u{a}L\u{6}Dxbldp\"\\\u{18}"
+        + "\u{8}\"~6BnLjbXh:V\u{6}F("
+        + "R\u{1a}6DH\u{1e}\u{10}zz\u{16}X\u{10}h&\u{4}J",
+    )
+    report = """
+      Wear 9000: 512 cells, 17 guessed wrong
+
+      One bit of confidence
+        readings  guess  confidence  log odds
+            0-80      1           1      4.59
+           81-85      1           0      1.51
+           86-90      0           0      1.13
+          91-255      0           1      4.76
+
+        allowance  bits lost   share  pages cut  at table's odds
+               64    93460.2  100.0%        1/1         307365.7
+               65    93460.2  100.0%        1/1         307365.7
+               66    93460.2  100.0%        1/1         307365.7
+               68    93460.2  100.0%        1/1         307365.7
+             * 72    91162.0   97.5%        1/1         277509.5
+               80    84803.8   90.7%        1/1         213552.6
+               96    54779.4   58.6%        1/1          69467.5
+         no limit    31642.1   33.9%        0/1          32110.5
+
+      Two bits of confidence
+        readings  guess  confidence  log odds
+            0-75      1           3      5.38
+           76-80      1           2      3.27
+           81-84      1           1      1.81
+           85-85      1           0      0.00
+           86-88      0           0      0.84
+           89-90      0           1      1.29
+          91-100      0           2      4.14
+         101-255      0           3      5.60
+
+        allowance  bits lost   share  pages cut  at table's odds
+               64    93460.2  100.0%        1/1         598262.0
+               65    93460.2  100.0%        1/1         598262.0
+               66    93460.2  100.0%        1/1         598262.0
+               68    92224.3   98.7%        1/1         516602.4
+             * 72    87501.7   93.6%        1/1         334274.6
+               80    62987.1   67.4%        1/1         254302.9
+               96    57355.0   61.4%        1/1         155519.6
+         no limit    20180.9   21.6%        0/1          23503.9
+
+      """
+
+    expect run_command("train s --page-bytes 64 --allowance 72 -o coder")
+      == CommandResult { stdout: legend + report, stderr: odds_warning(9000) }
+    expect run_command("check coder s") == CommandResult { stdout: only_size(legend + report, 2) }
+  })
+}
+
 fn mismatch(wear: Int) -> CommandResult {
   refusal(
     1,

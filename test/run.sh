@@ -30,6 +30,10 @@ expect_exit 0 "$PROGRAM" train samples --out coder.json
 expect_text out '  4352      373.4    9.1%    256/256           3046.7'
 expect_text out '* 5120    19402.2   34.5%    256/256          97490.1'
 
+# Only that stage loses more than its guesses alone do.
+expect_text err "flashconf: at wear 10000, the table's odds lose more than the guesses alone"
+[ "$(wc -l < err)" -eq 1 ]
+
 cp samples/3000.readings readings
 expect_exit 2 "$PROGRAM" pack coder.json --wear 3000 --out readings < readings
 expect_text err 'one of the inputs'
