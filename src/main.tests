@@ -699,25 +699,59 @@ fn misleads(table: Table, readings: [u8]) -> Bool {
   false
 }
 
-test "train warns of just the stages whose saved tables mislead, in order of wear" (
+// Reads the rule for the warning about the table's odds off the printed rows of one table.
+fn shows_worse_than_guesses(section: Str) -> Bool {
+  rows = (section.cut_text("at table's odds\n").1 else panic("it has losses")).lines()
+  starred = rows.first_where(row => row.contains("*")) else panic("the coder has a row")
+  [_, _, _, _, cut, at_odds] = starred.words().list() else panic("the row has all of its columns")
+  [.., lost, _, _, _] = rows[0].words().list() else panic("the row has all of its columns")
+  not cut.starts_with("0/")
+    and (at_odds.to_float() else panic("it's a number"))
+      > (lost.to_float() else panic("it's a number"))
+}
+
+test "train warns of just the stages whose saved tables mislead or lose too much, in order of wear" (
   stages: [CoarseStage; 3],
   bits: ConfidenceBits,
-  fit_to: Room?,
+  room: Room?,
+  is_fitted: Bool,
 ) with scenarios {
   with_tool(() => {
     wears: [Wear; 3] = [9, 10, 200]
     for at, stage in stages { stage.write(wears[at]) }
 
-    fit = fit_to.map(room => " --fit {room.options()}") else ""
-    result = run_command("train s -o coder --confidence-bits {bits}{fit}")
+    options = (room?.options() else "") + if is_fitted { " --fit" } else { "" }
+    result = run_command("train s -o coder --confidence-bits {bits} {options}")
     expect result.exit_code == 0
     coder = json.decode<Coder>(read_file("coder") else panic("it was saved"))
+    report = only_size(result.stdout, bits)
+    sections = report.split_text("\nWear ").list()
     var expected = ""
     for at, stage in stages {
       if misleads(coder.stages[at].table, stage.readings()) { expected += warning(wears[at]) }
+      if not is_fitted and shows_worse_than_guesses(sections[at + 1]) {
+        expected += odds_warning(wears[at])
+      }
     }
 
     expect result.stderr == expected
+  })
+}
+
+test "train doesn't warn of a loss that's only greater before it's rounded" with scenarios {
+  with_tool(() => {
+    // Each reading is guessed right for 606 cells and wrong for 394, so the guesses lose nothing.
+    // The table's log odds are 0.43, and not 0.4305, which costs 0.048 bits for a million cells.
+    write_file("s/1.readings", List.filled_by(4000, cell => u8(97 + cell / 1000)))
+    var written = List.filled(500, u8(0))
+    for cell in 0..4000 {
+      written[cell / 8] |= u8(Int((cell % 1000 < 394) != (cell < 2000))) << (cell % 8)
+    }
+
+    write_file("s/1.bits", written)
+    result = run_command("train s --page-bytes 500 --allowance 500")
+    expect result.stdout.contains("  * 500        0.0      -        1/1              0.0\n")
+    expect result.exit_code == 0 and result.stderr == ""
   })
 }
 
