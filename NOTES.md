@@ -14,13 +14,13 @@
 5. No other boundaries around the best guess would keep more evidence about the written bits, as
    long as a higher confidence has to mean fewer wrong guesses. The exception is a table with more
    levels than the samples support. It still gets them all, so a higher confidence may be wrong more
-   often than a lower one, which is what `train` warns of. A table that `--fit` put in the plain
+   often than a lower one, which `train` warns of. A table that `--fit` put in the plain
    one's place needn't keep the most evidence, but one that it kept still does.
 6. Both losses that are reported are those of pages that were really packed and unpacked. Dropping
    detail never makes `bits lost` smaller than it is with no limit.
 7. In every row, the loss at the table's odds is never less than `bits lost`.
-8. `train` warns of a stage just when the table that it saves has a higher confidence that's wrong
-   more often than a lower one.
+8. `train` warns of levels out of order just when the table that it saves has a higher confidence
+   that's wrong more often than a lower one.
 9. `--fit` keeps a plain table that cuts no page of the samples, and replaces one only by a rival
    that loses less. A rival has the same size and best guess, and its log odds follow the same rule.
    The loss is the `at table's odds` figure, on the samples and at the coder's allowance.
@@ -38,6 +38,9 @@
 15. `--out` never replaces the file that the pages came from, even through a pipe.
 16. `train` saves no table whose best guess is wrong more than nine tenths as often as always guessing
     the commoner bit. Exactly nine tenths still trains.
+17. Without `--fit`, `train` warns of a stage's odds just when the coder's own table has a cut page in
+    its starred row, and that row's last column is greater than the first row's `bits lost`, as they're
+    printed. `train --fit` and `check` never give that warning.
 
 Rules 1 to 4 hold for fitted tables too, and rules 1 and 2 for the bytes that `--odds-step` gives.
 
@@ -50,9 +53,10 @@ Rules 1 to 4 hold for fitted tables too, and rules 1 and 2 for the bytes that `-
 - In a plain table, stuck cells far from the boundary share the top level and lower its certainty,
   unless a side's working cells are too near the boundary to reach that level. Stuck cells then have
   it to themselves, as they may in a fitted table, which `train` then warns of.
-- The warning compares levels with the same guess, in the coder's own table. Equal shares of wrong
-  guesses and levels with no cells don't count. The warnings come before the coder and the report are
-  written, and a run that refuses some stage gives none.
+- The warning about levels compares those with the same guess, in the coder's own table. Equal shares
+  of wrong guesses and levels with no cells don't count.
+- Warnings go in order of wear, and a stage's one about levels is before its one about odds. They come
+  before the coder and the report are written, and a run that refuses some stage gives none.
 - A reading that's in no sample goes with its more doubtful neighbor. In a plain table, levels that
   would add nothing go on the readings nearest the best-guess boundary that keep the wrong guesses in
   order, short of the last cell. If there are too few of those, the rest go next to that boundary.

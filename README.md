@@ -48,6 +48,12 @@ Here the guesses alone lose 4,095 bits. With 256 more bytes for each page, `bits
 tenths of that, but a decoder at the table's odds wins back only a quarter of it. With 512 more, both
 win back over nine tenths.
 
+Without `--fit`, `train` warns on standard error if the coder's own table has a cut page in its
+starred row, and that row's last column is greater than the first row's `bits lost`. It still saves
+the coder and exits with 0. With the default samples and options, that's so at one stage:
+
+    flashconf: at wear 10000, the table's odds lose more than the guesses alone; try --fit or a larger --allowance
+
 A table always gets all of its levels, even if the samples support fewer. With very coarse readings,
 the top level may hold only stuck cells, and have log odds far better than it deserves. `train` still
 saves such a table and exits with 0, but warns of each such stage on standard error:
@@ -79,6 +85,7 @@ lose less `at table's odds` at the coder's allowance, around the same best guess
 The plain table stays if it cuts no page, or if the search finds none that loses less. One that
 replaces it is headed like `Two bits of confidence, fitted to 5120 bytes`, and every row under it is
 measured with that table. The warning about levels out of order is about the table that's saved.
+`--fit` never warns that a table loses more than the guesses alone, so compare its rows yourself.
 
 ## Trying a coder on fresh samples
 `check` prints the same report for any folder of samples, with the coder's saved sizes, boundaries
@@ -226,8 +233,9 @@ src/round_trip.stet.
   losses and the time on the default samples, and that one core gives the same coder as several.
 - **On the training samples, `check` gives `train`'s figures.** The two reports are compared on
   generated samples, with and without `--fit`.
-- **`train` warns of just the stages whose levels are out of order.** Its warnings are compared with a
-  count of each cell by the saved tables, on generated samples of up to 96 cells.
+- **`train` warns of just the stages whose levels are out of order, or whose cut pages lose more than
+  the guesses alone.** Its warnings are compared with a count of each cell by the saved tables, and
+  with the printed rows, on generated samples of up to 96 cells.
 - **The log odds follow the samples' counts.** For plain tables, they're worked out again for both
   kinds of sample. Fitted tables get theirs from the same code. A level that's out of order shares
   its neighbors' odds, which can be far better than its own.

@@ -35,8 +35,8 @@ fn Scene.samples(self) -> (List<u8>, Histogram) {
 
 // Reads a table's loss from the report, and whether it cut any page.
 fn reported(table: Table, trial: Trial) -> (F64, Bool) {
-  entry = reports.Entry { table }
-  report = reports.describe_stage(0, trial.readings, trial.tallies, [entry], trial.sizes)
+  rows = reports.measure(trial.readings, trial.tallies, table, trial.sizes)
+  report = reports.describe_stage(0, trial.tallies, [reports.Entry { table, rows }], trial.sizes)
   row = report.lines().first_where(line => line.contains("*")) else panic("the coder has a row")
   [_, _, _, _, cut, loss] = row.words().list() else panic("the row has all of its columns")
   (loss.to_float() else panic("it's a number"), not cut.starts_with("0/"))

@@ -89,6 +89,11 @@ Refusal is Shown {
   }
 }
 
+table Warning        | message: Literal {
+  out_of_order       | "a higher confidence is wrong more often than a lower one"
+  worse_than_guesses | "the table's odds lose more than the guesses alone; try --fit or a larger --allowance"
+}
+
 const default_stages: List<Wear> = [1000, 3000, 6000, 10_000]
 
 fn run_simulate(folder: Path, options: Simulate) {
@@ -123,7 +128,8 @@ fn run_train(folder: Path, out: Path?, options: Train) {
   wears = sample_files.list_stages(folder)
   for wear in wears { refuse_to_overwrite(out, sample_files.paths(folder, wear)) }
 
-  var stages = List<Stage>(), out_of_order = List<Wear>(), sections: List<Text> = [reports.legend]
+  var stages = List<Stage>(), warnings = List<(Wear, Warning)>()
+  var sections: List<Text> = [reports.legend]
   for wear in wears {
     (readings, written) = sample_files.load(folder, wear)
     tallies = evidence.histogram(Samples { readings, written })
@@ -144,21 +150,23 @@ fn run_train(folder: Path, out: Path?, options: Train) {
       }
 
       table = fitted else plain
+      rows = reports.measure(readings, tallies, table, sizes)
       if is_chosen {
         stages.push(Stage { wear, table })
-        if not training.is_in_order(table, tallies) { out_of_order.push(wear) }
+        if not training.is_in_order(table, tallies) { warnings.push((wear, :out_of_order)) }
+        if not options.fit and reports.is_worse_than_guesses(rows, sizes.allowance) {
+          warnings.push((wear, :worse_than_guesses))
+        }
       }
 
-      compared.push(Entry { table, is_fitted: fitted is not none })
+      compared.push(Entry { table, rows, is_fitted: fitted is not none })
     }
 
-    sections.push(reports.describe_stage(wear, readings, tallies, compared, sizes))
+    sections.push(reports.describe_stage(wear, tallies, compared, sizes))
   }
 
   // The warnings come first, since a closed pipe can end the run after the coder has been saved.
-  for wear in out_of_order {
-    Log.line("flashconf: at wear {wear}, a higher confidence is wrong more often than a lower one")
-  }
+  for (wear, warning) in warnings { Log.line("flashconf: at wear {wear}, {warning.message}") }
 
   if out is some(path) {
     io.save_or_print(path, add => add("{json.encode(Coder { sizes, stages })}\n"))
@@ -189,7 +197,8 @@ fn run_check(coder_path: Path, folder: Path) {
     if readings.is_empty() { fail Refusal.no_cells(wear) }
 
     tallies = evidence.histogram(Samples { readings, written })
-    sections.push(reports.describe_stage(wear, readings, tallies, [Entry { table }], coder.sizes))
+    rows = reports.measure(readings, tallies, table, coder.sizes)
+    sections.push(reports.describe_stage(wear, tallies, [Entry { table, rows }], coder.sizes))
   }
 
   io.with_stdout(add => add(sections.join("\n")))

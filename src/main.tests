@@ -47,7 +47,7 @@ test "train saves a table for each stage, in order of wear" with scenarios {
     write_hand_stage("9")
     write_file("s/notes.txt", "other files are ignored")
     result = run_command("train s -o coder --confidence-bits 1 --page-bytes 2")
-    expect result.exit_code == 0 and result.stderr == ""
+    expect result.exit_code == 0 and result.stderr == odds_warning(9) + odds_warning(10)
     expect result.stdout.contains("   51-99      1           0      0.84\n")
 
     // The odds are 4.5 / 0.5 and 3.5 / 1.5, and readings that weren't seen count as doubtful.
@@ -267,7 +267,7 @@ test "a cut page can lose more at the table's odds than the guesses alone" with 
       """
 
     expect run_command("train s --page-bytes 64 --allowance 80")
-      == CommandResult { stdout: legend + report }
+      == CommandResult { stdout: legend + report, stderr: odds_warning(3000) }
   })
 }
 
@@ -325,7 +325,7 @@ test "the loss at the table's odds, where low readings mean 0 and the last page 
       """
 
     expect run_command("train s --page-bytes 16 --allowance 22 --confidence-bits 1")
-      == CommandResult { stdout: legend + report }
+      == CommandResult { stdout: legend + report, stderr: odds_warning(0) }
   })
 }
 
@@ -374,7 +374,7 @@ test "stuck cells are costed at their level's odds, and not at their own" with s
       """
 
     expect run_command("train s --page-bytes 32 --allowance 40 --confidence-bits 1")
-      == CommandResult { stdout: legend + report }
+      == CommandResult { stdout: legend + report, stderr: odds_warning(7) }
   })
 }
 
@@ -470,7 +470,7 @@ test "train warns of a level of stuck cells, and still saves its table" with sce
       """
 
     expect run_command("train s --page-bytes 32 --allowance 80 --out coder.json")
-      == CommandResult { stdout: legend + report, stderr: warning(7) }
+      == CommandResult { stdout: legend + report, stderr: odds_warning(5) + warning(7) }
 
     expect run_command("pack coder.json s/7.readings --wear 7 --out packed")
       == CommandResult { stderr: "flashconf: 1 of 1 pages dropped some detail\n" }
@@ -486,7 +486,7 @@ test "train warns of a level of stuck cells, and still saves its table" with sce
 test "train warns without --out too, but not if it refuses another stage" with scenarios {
   with_tool(() => {
     write_stuck_stage("7")
-    expect run_command("train s").stderr == warning(7)
+    expect run_command("train s").stderr == warning(7) + odds_warning(7)
     write_file("s/8.readings", "")
     write_file("s/8.bits", "")
     expect run_command("train s") == refusal(1, "at wear 8, {Untrainable.no_evidence.message}")

@@ -2,7 +2,7 @@
 
 import unicode
 import ./coders { Sizes }
-import ./evidence { Histogram, Wear }
+import ./evidence { Histogram, Tally, Wear }
 import ./losses
 import ./tables { Table }
 
@@ -13,36 +13,68 @@ pub const legend = """
 
   """
 
-// A table to report on. It's fitted if it took the plain table's place.
-pub data Entry { table: Table, is_fitted: Bool = false }
+// What a table loses at one allowance. Both losses are rounded, as they're printed.
+pub data Row {
+  allowance: Size?,
+  lost: F64,
+  percent: F64?,  // of what the guesses alone lose
+  cut_count: Size,
+  page_count: Size,
+  lost_at_odds: F64,
+}
 
-// `tallies` is the samples' histogram, and the tables all make the same guess.
-pub fn describe_stage(
-  wear: Wear,
-  readings: [u8],
-  tallies: Histogram,
-  entries: [Entry],
-  sizes: Sizes,
-) -> Text {
+// A table to report on, with its rows. It's fitted if it took the plain table's place.
+pub data Entry { table: Table, rows: List<Row>, is_fitted: Bool = false }
+
+// Returns a row for each allowance that the report shows. `tallies` is the samples' histogram.
+pub fn measure(readings: [u8], tallies: Histogram, table: Table, sizes: Sizes) -> List<Row> {
+  // These bits stay unknown if the controller is sent the fine readings, or only the guesses.
+  (fine, guessed) = (evidence.unknown_bits(tallies), evidence.unknown_bits(sides(table, tallies)))
+  most = guessed - fine
+  allowances_to_try(sizes).map(allowance => {
+    delivery = losses.deliver(readings, table, sizes.page_bytes, allowance)
+    lost = delivery.unknown_bits(table, tallies) - fine
+    Row {
+      allowance,
+      lost: losses.figure(lost, readings.size),
+      // If the guesses lose nothing but rounding error, there's nothing to take a share of.
+      percent: if most > 1e-9 * guessed { 100.0 * lost / most } else { none },
+      cut_count: delivery.cut_count,
+      page_count: delivery.page_count,
+      lost_at_odds: losses.figure(delivery.bits_at_odds(table, tallies) - fine, readings.size),
+    }
+  })
+}
+
+// Whether pages are cut at this allowance, and a decoder at the table's odds then loses more than
+// the guesses alone do, which are all that the first row has room for.
+pub fn is_worse_than_guesses(rows: [Row], allowance: Size) -> Bool {
+  rows.any(
+    row => row.allowance == allowance and row.cut_count > 0 and row.lost_at_odds > rows[0].lost
+  )
+}
+
+// Returns the cells below the best-guess boundary, and the rest.
+fn sides(table: Table, tallies: Histogram) -> [Tally; 2] {
+  boundary = table.guess_boundary()
+  [evidence.total(tallies[..boundary]), evidence.total(tallies[boundary..])]
+}
+
+// The tables all make the same guess.
+pub fn describe_stage(wear: Wear, tallies: Histogram, entries: [Entry], sizes: Sizes) -> Text {
   require entries.size > 0
 
-  (boundary, low_bit) = (entries[0].table.guess_boundary(), entries[0].table.low_bit)
-  (below, above) = (evidence.total(tallies[..boundary]), evidence.total(tallies[boundary..]))
-  wrong = below.wrong(low_bit) + above.wrong(1 - low_bit)
-  baseline = Baseline {
-    cell_count: readings.size,
-    fine: evidence.unknown_bits(tallies),
-    guessed: evidence.unknown_bits([below, above]),
-  }
+  low_bit = entries[0].table.low_bit
+  [below, above] = sides(entries[0].table, tallies)
+  (cells, wrong) = (below.plus(above).cells(), below.wrong(low_bit) + above.wrong(1 - low_bit))
 
-  var text =
-    "Wear {wear}: {baseline.cell_count.with_commas()} cells, {wrong.with_commas()} guessed wrong\n"
-  for Entry { table, is_fitted } in entries {
+  var text = "Wear {wear}: {cells.with_commas()} cells, {wrong.with_commas()} guessed wrong\n"
+  for Entry { table, rows, is_fitted } in entries {
     text += if table.top_confidence() == 1 { "\nOne bit" } else { "\nTwo bits" }
     text += " of confidence"
     if is_fitted { text += ", fitted to {sizes.allowance} bytes" }
     text += "\n{describe_table(table)}\n"
-    text += describe_losses(readings, tallies, table, sizes, baseline)
+    text += describe_losses(rows, sizes)
   }
 
   text
@@ -60,38 +92,26 @@ fn describe_table(table: Table) -> Text {
   indented_table(rows)
 }
 
-// The bits that stay unknown if the controller is sent the fine readings, or only the guesses.
-data Baseline { cell_count: Size, fine: F64, guessed: F64 }
-
-fn describe_losses(
-  readings: [u8],
-  tallies: Histogram,
-  table: Table,
-  sizes: Sizes,
-  baseline: Baseline,
-) -> Text {
-  var rows: List<List<Text>> = [["allowance", "bits lost", "share", "pages cut", "at table's odds"]]
-  for allowance in allowances_to_try(sizes) {
-    delivery = losses.deliver(readings, table, sizes.page_bytes, allowance)
-    lost = delivery.unknown_bits(table, tallies) - baseline.fine
-    lost_at_odds = delivery.bits_at_odds(table, tallies) - baseline.fine
-    most = baseline.guessed - baseline.fine
-    label = match allowance {
+fn describe_losses(rows: [Row], sizes: Sizes) -> Text {
+  var lines: List<List<Text>> = [
+    ["allowance", "bits lost", "share", "pages cut", "at table's odds"],
+  ]
+  for row in rows {
+    label = match row.allowance {
       some(bytes) => if bytes == sizes.allowance { "* {bytes}" } else { "{bytes}" }
       none => "no limit"
     }
 
-    rows.push([
+    lines.push([
       label,
-      one_place(losses.figure(lost, baseline.cell_count)),
-      // If the guesses lose nothing but rounding error, there's nothing to take a share of.
-      if most > 1e-9 * baseline.guessed { "{one_place(100.0 * lost / most)}%" } else { "-" },
-      "{delivery.cut_count}/{delivery.page_count}",
-      one_place(losses.figure(lost_at_odds, baseline.cell_count)),
+      one_place(row.lost),
+      if row.percent is some(percent) { "{one_place(percent)}%" } else { "-" },
+      "{row.cut_count}/{row.page_count}",
+      one_place(row.lost_at_odds),
     ])
   }
 
-  indented_table(rows)
+  indented_table(lines)
 }
 
 // Returns, in order, room for only the guesses, for 1/64 to 1/2 as much again, and then no limit.

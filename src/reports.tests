@@ -5,8 +5,9 @@ import ./training
 
 // Returns a column of the report's losses, from the smallest allowance to no limit.
 fn reported(heading: Str, samples: Samples, table: Table, sizes: Sizes) -> List<F64> {
-  report =
-    describe_stage(0, samples.readings, evidence.histogram(samples), [Entry { table }], sizes)
+  tallies = evidence.histogram(samples)
+  rows = measure(samples.readings, tallies, table, sizes)
+  report = describe_stage(0, tallies, [Entry { table, rows }], sizes)
   lines = report.lines()
   top = lines.find_where(line => line.contains(heading)) else panic("the column is missing")
 
