@@ -41,6 +41,8 @@
 17. Without `--fit`, `train` warns of a stage's odds just when the coder's own table has a cut page in
     its starred row, and that row's last column is greater than the first row's `bits lost`, as they're
     printed. `train --fit` and `check` never give that warning.
+18. Before `pack` or `unpack` waits for more input, a pipe, socket or terminal that it writes to has
+    been sent every finished page. A regular file given as `--out` is written all or nothing.
 
 Rules 1 to 4 hold for fitted tables too, and rules 1 and 2 for the bytes that `--odds-step` gives.
 
@@ -68,8 +70,8 @@ Rules 1 to 4 hold for fitted tables too, and rules 1 and 2 for the bytes that `-
 - `check` reads the coder first, and then the stages in order of wear, and reports the first fault.
   Its wrong guesses and shares go by the saved best guess, even where another would do better.
 - Samples needn't fill their last page, which gets its share of the allowance. But `pack` and
-  `unpack` refuse a partial page. `--out` is then left as it was, though standard output may already
-  have the earlier pages.
+  `unpack` refuse a partial page. `--out` is then left as it was, though standard output or a pipe
+  may already have the earlier pages.
 - `pack` and `unpack --wear` need a stage that was trained, and don't interpolate. A packed page
   doesn't record its stage, so `unpack` can't tell if it's given another than `pack` was.
 - `unpack` refuses `--wear` or `--odds-step` alone, a step that isn't from 1 to 1000, and a stage that

@@ -162,6 +162,10 @@ pages from anything but a regular file, `--out` can't be any regular file that a
 That exits with 2 before a page is read. Name a new file, remove the old one first, or read the pages
 from a regular file, named or redirected. Empty files, devices, pipes and standard output are allowed.
 
+A regular file as `--out` is written all or nothing. A pipe or a terminal, like standard output, is
+sent every finished page before `pack` or `unpack` waits for more input, so a test bench can send a
+page and wait for it.
+
 It exits with 1 if what's in a file is wrong, and with 2 for a wrong command line or a file that
 can't be read or written.
 
@@ -249,5 +253,7 @@ src/round_trip.stet.
   tested too.
 - **`--out` never replaces the file that the pages came from.** A script tries each input by each of
   its names, read directly, redirected and through each kind of pipe.
+- **A pipe gets every finished page before a wait for input.** A script sends pages in random pieces
+  and waits for each, through named pipes, descriptors, sockets and terminals.
 - Reading and writing files, cutting a stream into pages, and which message a damaged page gets are
   only tested. The sizes in a coder are checked as it's read, and again for each page.

@@ -1,5 +1,6 @@
 // Writes the pages of `pack` and `unpack` to --out, or to standard output.
 
+import file_changes
 import io
 import system { Disk }
 
@@ -11,11 +12,34 @@ pub WouldReplace is Shown {
   }
 }
 
-// `source` is where the pages come from, or none for standard input.
-pub fn write<E>(out: Path?, source: Path?, fill: fn(fn([u8]) fails io.Error) fails E | io.Error)
-    fails E | io.Error | WouldReplace {
-  path = out else return io.with_stdout(fill)
+// `source` is where the pages come from, or none for standard input. `fill` passes each page to the
+// function that it's given, with whether it may have to wait for input before it has another.
+pub fn write<E>(
+  out: Path?,
+  source: Path?,
+  fill: fn(fn([u8], Bool) fails io.Error) fails E | io.Error,
+) fails E | io.Error | WouldReplace {
+  // Standard output is flushed before any wait.
+  if out is not some(path) or path.display() is "/dev/stdout" | "/dev/fd/1" {
+    return io.with_stdout(add => fill((page, _) => add(page)))
+  }
 
+  // `save_or_print` would hold a stream's pages back until it had 64 KB.
+  if io.stat(path)?.kind is some(:pipe | :socket | :char_device) {
+    return file_changes.write_from(file_changes.create(path), 0, (edit stream) => {
+      fill((page, may_wait) => {
+        stream.add(page)
+        if may_wait { stream.flush() }
+      })
+    })
+  }
+
+  save(path, source, add => fill((page, _) => add(page)))
+}
+
+// Writes a file all or nothing.
+fn save<E>(path: Path, source: Path?, fill: fn(fn([u8]) fails io.Error) fails E | io.Error)
+    fails E | io.Error | WouldReplace {
   // Anything but a regular file hides where its pages come from, so they may come from `out`.
   is_source_hidden = io.stat(source else "/dev/stdin")?.kind != :file
   if is_source_hidden and would_lose_bytes(path) { fail WouldReplace {} }

@@ -1,4 +1,5 @@
-// Runs a coder over a stream of pages, holding only a few of them at a time.
+// Runs a coder over a stream of pages, holding only a few of them at a time. Each finished
+// page is passed to `add`, with whether there may be a wait for the next.
 
 import io
 import ./coders { Sizes }
@@ -24,13 +25,13 @@ pub fn pack(
   edit input: io.Reader,
   table: Table,
   sizes: Sizes,
-  add: fn([u8]) fails io.Error,
+  add: fn([u8], Bool) fails io.Error,
 ) -> Summary {
   var summary = Summary {}, packer = Packer(), packed = List.filled(sizes.allowance, u8(0))
   while has_page(edit input, sizes.cell_count(), summary.page_count + 1) {
     is_whole = packer.pack(table, input.buffered()[..sizes.cell_count()], edit packed)
-    add(packed)
     input.skip(sizes.cell_count())
+    add(packed, may_wait(input, sizes.cell_count()))
     summary.page_count += 1
     summary.cut_count += Int(not is_whole)
   }
@@ -44,7 +45,7 @@ pub fn unpack(
   top: Confidence,
   sizes: Sizes,
   lookup: Lookup?,
-  add: fn([u8]) fails io.Error,
+  add: fn([u8], Bool) fails io.Error,
 ) {
   var page = 1, cells = List.filled(sizes.cell_count(), u8(0))
   while has_page(edit input, sizes.allowance, page) {
@@ -53,10 +54,15 @@ pub fn unpack(
     }
 
     if lookup is some(to_odds) { to_odds.apply(edit cells) }
-    add(cells)
     input.skip(sizes.allowance)
+    add(cells, may_wait(input, sizes.allowance))
     page += 1
   }
+}
+
+// Whether the next page may take a wait. Only a regular file has a size, and it never waits.
+fn may_wait(input: io.Reader, page_size: Size) -> Bool {
+  input.buffered().size < page_size and input.size() is none
 }
 
 // Buffers the next page, or returns false if the input ends just before it.
