@@ -167,10 +167,18 @@ sent every finished page before `pack` or `unpack` waits for more input, so a te
 page and wait for it.
 
 It exits with 1 if what's in a file is wrong, and with 2 for a wrong command line or a file that
-can't be read or written.
+can't be read or written. It exits with 102 if memory runs out, unless the system kills it first,
+and with 141 if the reader of standard output goes away. 101 means a crash, or that text such as
+`--help`'s couldn't be written.
+
+**`simulate` and `train` need 1.125 bytes of memory for each cell** of the largest stage, since they
+hold one stage at a time. So does `check`. That's 9 bytes for each of `--bytes`, or 36 GB for
+`--bytes 4000000000`, and no size is refused in advance. `train` and `check` also work on up to 16
+pages at once, at about 2 more bytes for each of their cells, which only matters for very large pages.
+`ulimit -v` counts addresses, so allow twice as much there.
 
 On one core, `pack` takes about 2 billion worn cells a second and `unpack` 4 billion, and both
-stream. `train` holds one stage in memory, and takes about 80 million cells a second for each core.
+stream. `train` takes about 80 million cells a second for each core.
 `--fit` packs a stage's samples hundreds of times for each table that it fits. On the default
 samples that takes up to about 8 seconds on four cores, or 30 on one. It grows with the samples, to
 a minute on four cores for a stage of 134 million cells, and pages of a few bytes take up to eight
