@@ -1,11 +1,5 @@
 # Notes
 
-## Open questions about the spec
-- Should `unpack --odds-step` ever write 0? Log odds of half a step or less are nearest to 0 steps,
-  but 0 favors neither bit, so the cell's guess would be lost, against rule 1. Such a cell gets 1 or
-  -1 instead, which overstates its log odds by up to a step. A decoder that would rather have an
-  erasure there needs the owner to make an exception to rule 1.
-
 ## Rules that must always hold
 1. Every cell's best-guess bit arrives exactly, however small the allowance.
 2. Dropping detail never makes a cell look more certain than it is with all of its detail.
