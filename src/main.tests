@@ -1,10 +1,19 @@
 // These tests run the real main on a simulated machine.
+
 import random
 import server/scenarios { CommandResult, read_file, read_file_bytes, run_command, write_file }
+import ./fixtures/coder_files {
+  two_bit_page, write_lettered_coder, write_other_coder, write_two_bit_coder,
+}
+import ./fixtures/printed { legend, odds_warning, only_size, order_warning }
+import ./fixtures/stage_files {
+  CoarseStage, Room, hand_readings, write_hand_stage, write_small_stage, write_stuck_stage,
+}
 
-fn with_tool(scene: fn()) { scenarios.run(main, autostart: false, scene) }
+pub fn with_tool(scene: fn()) { scenarios.run(main, autostart: false, scene) }
 
-fn refusal(exit_code: u8, message: Str) -> CommandResult {
+// What a run gives if it prints only this message, on standard error.
+pub fn refusal(exit_code: u8, message: Str) -> CommandResult {
   CommandResult { exit_code, stderr: "flashconf: {message}\n" }
 }
 
@@ -26,19 +35,6 @@ test "simulate writes nothing if it would replace a sample" with scenarios {
     expect read_file_bytes("s/3000.bits") == "mine".bytes
     expect read_file_bytes("s/1000.readings") is none
   })
-}
-
-// Sixteen cells. The outer ones are always guessed right, and those at 99 and 100 three times in
-// four.
-const hand_readings: List<u8> = [
-  50, 50, 50, 50, 99, 99, 99, 99, 100, 100, 100, 100, 150, 150, 150, 150,
-]
-
-const hand_bits: List<u8> = [0b0111_1111, 0b0000_0001]
-
-fn write_hand_stage(wear: Str) {
-  write_file("s/{wear}.readings", hand_readings)
-  write_file("s/{wear}.bits", hand_bits)
 }
 
 test "train saves a table for each stage, in order of wear" with scenarios {
@@ -137,32 +133,6 @@ test "the report leaves out a size that has no room, unless it's the coder's" wi
     // Every guess is right, at log odds of 2.19, and so costs log2(1 + e^-2.19) bits.
     expect report.ends_with("   no limit        0.0      -        0/1         153048.8\n")
   })
-}
-
-const legend = """
-  Loss is measured against the fine readings, in bits for each million cells, and as a share of what
-  the guesses alone would lose. A cut page dropped some detail. The coder's allowance has a *.
-  The last column is the bits lost by a decoder that takes the table's log odds as they stand.
-
-
-  """
-
-fn write_small_stage(wear: Str) {
-  write_file("s/{wear}.readings", "nnanzamzmzmnaamz")
-  write_file("s/{wear}.bits", "eq")
-}
-
-// The cells that read as a space or a tilde are stuck, and half of them are guessed wrong.
-fn write_stuck_stage(wear: Str) {
-  write_file(
-    "s/{wear}.readings",
-    "kkppp kpkkppklkpkklpopkpkppok kppkpkpkkppp~kkpkpkkpppkkpplkpkkkp"
-      + "kpkpkkkppppklknpmppkpkkpkpp klkpkppkkkkpkkkpmpkpppkkppkpkppkkk~p"
-      + "kpkpkpkppkppkplpkkkpkoknpkkkppkpkkkppmkpkkppkpkpkkpkppkop~pplkkp"
-      + "kokpppkpppkpkokppkpkkpkpknokk kpppppkkk~ppkpkkkpkpkpppkpkpppkkkp",
-  )
-
-  write_file("s/{wear}.bits", "CsSqjXcvuxiyyGLyURWNgSKrETZYptEq")
 }
 
 test "the table's odds can lose bits even with no limit" with scenarios {
@@ -378,10 +348,6 @@ test "stuck cells are costed at their level's odds, and not at their own" with s
   })
 }
 
-fn warning(wear: Int) -> Text {
-  "flashconf: at wear {wear}, a higher confidence is wrong more often than a lower one\n"
-}
-
 test "train warns of a level of stuck cells, and still saves its table" with scenarios {
   with_tool(() => {
     write_small_stage("5")
@@ -470,7 +436,7 @@ test "train warns of a level of stuck cells, and still saves its table" with sce
       """
 
     expect run_command("train s --page-bytes 32 --allowance 80 --out coder.json")
-      == CommandResult { stdout: legend + report, stderr: odds_warning(5) + warning(7) }
+      == CommandResult { stdout: legend + report, stderr: odds_warning(5) + order_warning(7) }
 
     expect run_command("pack coder.json s/7.readings --wear 7 --out packed")
       == CommandResult { stderr: "flashconf: 1 of 1 pages dropped some detail\n" }
@@ -486,16 +452,11 @@ test "train warns of a level of stuck cells, and still saves its table" with sce
 test "train warns without --out too, but not if it refuses another stage" with scenarios {
   with_tool(() => {
     write_stuck_stage("7")
-    expect run_command("train s").stderr == warning(7) + odds_warning(7)
+    expect run_command("train s").stderr == order_warning(7) + odds_warning(7)
     write_file("s/8.readings", "")
     write_file("s/8.bits", "")
     expect run_command("train s") == refusal(1, "at wear 8, {Untrainable.no_evidence.message}")
   })
-}
-
-fn odds_warning(wear: Int) -> Text {
-  "flashconf: at wear {wear}, the table's odds lose more than the guesses alone; "
-    + "try --fit or a larger --allowance\n"
 }
 
 test "train warns if its cut pages lose more than the guesses alone, and still saves its table"
@@ -657,30 +618,6 @@ test "a best guess that's wrong exactly nine tenths as often still trains" with 
   })
 }
 
-// A few cells on a few readings, so that levels are often spare, empty or tied.
-data CoarseStage {
-  seed: u32,
-  byte_count: Int where 1 <= it <= 12,
-  reach: Int where 1 <= it <= 8,  // the readings on each side
-  has_gaps: Bool,                 // whether every other reading is left without cells
-  low_bit: tables.Bit,
-}
-
-// Every other cell is written a 1. At most a quarter read on the wrong side, so it can be trained.
-fn CoarseStage.readings(self) -> List<u8> {
-  var rng = random.new(@seed)
-  List.filled_by(8 * @byte_count, cell => {
-    is_wrong = cell % 8 < 2 and rng.below(2) == 0
-    distance = rng.below(@reach) << Int(@has_gaps)
-    u8(if (cell % 2 == @low_bit) != is_wrong { 99 - distance } else { 100 + distance })
-  })
-}
-
-fn CoarseStage.write(self, wear: Int) {
-  write_file("s/{wear}.readings", @readings())
-  write_file("s/{wear}.bits", List.filled(@byte_count, u8(0b1010_1010)))
-}
-
 // Counts the cells one at a time, by the guess and confidence that the table gives them.
 fn misleads(table: Table, readings: [u8]) -> Bool {
   var cells = [[0; 4]; 2], wrong = [[0; 4]; 2]
@@ -728,7 +665,7 @@ test "train warns of just the stages whose saved tables mislead or lose too much
     sections = report.split_text("\nWear ").list()
     var expected = ""
     for at, stage in stages {
-      if misleads(coder.stages[at].table, stage.readings()) { expected += warning(wears[at]) }
+      if misleads(coder.stages[at].table, stage.readings()) { expected += order_warning(wears[at]) }
       if not is_fitted and shows_worse_than_guesses(sections[at + 1]) {
         expected += odds_warning(wears[at])
       }
@@ -896,33 +833,9 @@ test "pack and unpack refuse bad input, and leave the output as it was" with sce
   })
 }
 
-fn write_two_bit_coder() {
-  write_file(
-    "coder.json",
-    `{"sizes":{"page_bytes":2,"allowance":14},"stages":[`
-      + `{"wear":1000,"table":{"low_bit":1,"boundaries":[115,123,128,131,135,140,148],`
-      + `"certainties":[1594,1105,706,612,330,658,975,1281]}},`
-      + `{"wear":6000,"table":{"low_bit":1,"boundaries":[119,125,129,131,132,136,143],`
-      + `"certainties":[822,289,123,66,52,107,282,756]}}]}`,
-  )
-}
-
-// A page of that coder's, which has cells of every guess and confidence.
-const two_bit_page = "\u{18}3\u{1}(D\u{e}BBC\u{8}*\u{2}\0\0"
-
 fn read_signed(path: Str) -> List<Int> {
   bytes = read_file_bytes(path) else panic("it was saved")
   bytes.map(byte => Int(i8.wrap(byte)))
-}
-
-// A coder with a band for each of the readings "a" to "h", and eight cells to a page.
-fn write_lettered_coder() {
-  write_file(
-    "coder.json",
-    `{"sizes":{"page_bytes":1,"allowance":8},"stages":[`
-      + `{"wear":3000,"table":{"low_bit":1,"boundaries":[98,99,100,101,102,103,104],`
-      + `"certainties":[1309,563,258,76,85,288,566,1157]}}]}`,
-  )
 }
 
 test "pages from a pipe can't replace a file that holds bytes" with scenarios {
@@ -1049,20 +962,6 @@ test "with log odds, unpack refuses bad input as it does without them" with scen
   })
 }
 
-// A coder that wasn't trained on any of these tests' samples.
-fn write_other_coder() {
-  write_file(
-    "coder.json",
-    `{"sizes":{"page_bytes":24,"allowance":36},"stages":[`
-      + `{"wear":5,"table":{"low_bit":1,"boundaries":[100,109,118],`
-      + `"certainties":[600,100,100,600]}},`
-      + `{"wear":7,"table":{"low_bit":1,"boundaries":[107,108,110],`
-      + `"certainties":[450,120,60,380]}},`
-      + `{"wear":4242,"table":{"low_bit":1,"boundaries":[106,109,112],`
-      + `"certainties":[500,150,140,480]}}]}`,
-  )
-}
-
 test "check measures the saved tables, even on samples that train would refuse" with scenarios {
   with_tool(() => {
     write_other_coder()
@@ -1170,25 +1069,6 @@ test "check takes the longest odds that a coder can hold, though every guess is 
     expect report.contains("Wear 7: 8 cells, 8 guessed wrong\n")
     expect report.ends_with("   no limit        0.0      -        0/1      945470195.0\n")
   })
-}
-
-// Sizes that suit a coarse stage, whose pages may be whole, cut or short.
-data Room { page_bytes: Int where 1 <= it <= 12, extra_bytes: Int where 0 <= it <= 7 }
-
-fn Room.options(self) -> Text {
-  "--page-bytes {@page_bytes} --allowance {@page_bytes + @extra_bytes}"
-}
-
-// Returns the part of train's report that's about tables of this size.
-fn only_size(report: Str, bits: ConfidenceBits) -> Text {
-  other = if bits == 1 { "Two bits" } else { "One bit" }
-  var kept = List<Text>(), is_skipping = false
-  for paragraph in report.trim_end().split_text("\n\n") {
-    if not paragraph.starts_with(" ") { is_skipping = paragraph.starts_with(other) }
-    if not is_skipping { kept.push(paragraph) }
-  }
-
-  kept.join("\n\n") + "\n"
 }
 
 test "on the training samples, check gives train's figures for the coder's tables, and no warning" (
