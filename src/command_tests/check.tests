@@ -1,7 +1,6 @@
 // Tests `check`.
 
 import server/scenarios { CommandResult, run_command, write_file }
-import ../evidence { Wear }
 import ../fixtures/coder_files { write_other_coder }
 import ../fixtures/printed { legend, only_size }
 import ../fixtures/stage_files { CoarseStage, Room, write_small_stage }

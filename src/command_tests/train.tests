@@ -4,7 +4,6 @@ import json
 import random
 import server/scenarios { CommandResult, read_file, run_command, write_file }
 import ../coders { Coder }
-import ../evidence { Wear }
 import ../fixtures/printed { legend, odds_warning }
 import ../fixtures/stage_files { Room, write_hand_stage, write_stuck_stage }
 import ../main { refusal, with_tool }

@@ -1,7 +1,6 @@
 // Tests `train --fit`. The rules of its search are tested in src/fitting.tests.
 
 import server/scenarios { CommandResult, run_command, write_file }
-import ../evidence { Wear }
 import ../fixtures/printed { legend, only_size }
 import ../main { with_tool }
 

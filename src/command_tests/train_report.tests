@@ -1,7 +1,6 @@
 // Tests the report that `train` prints.
 
 import server/scenarios { CommandResult, run_command, write_file }
-import ../evidence { Wear }
 import ../fixtures/printed { legend, odds_warning }
 import ../fixtures/stage_files { write_hand_stage, write_small_stage, write_stuck_stage }
 import ../main { refusal, with_tool }
