@@ -2,20 +2,20 @@
 
 import server/scenarios { CommandResult, read_file, read_file_bytes, run_command, write_file }
 import ../fixtures/coder_files { write_lettered_coder }
-import ../fixtures/stage_files { hand_readings, write_hand_stage }
+import ../fixtures/stage_files { write_small_stage }
 import ../main { refusal, with_tool }
 
-// Saves the hand-worked table as "coder", and two pages of its readings as "in".
-fn write_hand_coder(allowance: Int) {
-  write_hand_stage("7")
+// Saves the small stage's one-bit table as "coder", and two pages of its readings as "in".
+fn train_small_coder(allowance: Int) {
+  write_small_stage("7")
   options = "--confidence-bits 1 --page-bytes 2 --allowance {allowance}"
   expect run_command("train s -o coder {options}").exit_code == 0
-  write_file("in", hand_readings + hand_readings.reversed())
+  write_file("in", "aaaammmmnnnnzzzz" + "zzzznnnnmmmmaaaa")
 }
 
 test "pack and unpack carry each cell's guess and confidence" with scenarios {
   with_tool(() => {
-    write_hand_coder(7)
+    train_small_coder(7)
     expect run_command("pack coder in --wear 7 -o packed") == CommandResult {}
     expect read_file_bytes("packed")?.size == 14
     expect run_command("unpack coder packed -o cells") == CommandResult {}
@@ -27,7 +27,7 @@ test "pack and unpack carry each cell's guess and confidence" with scenarios {
 
 test "with no room for detail, pack says so and every cell arrives doubtful" with scenarios {
   with_tool(() => {
-    write_hand_coder(2)
+    train_small_coder(2)
     expect run_command("pack coder in --wear 7 -o packed")
       == CommandResult { stderr: "flashconf: 2 of 2 pages dropped some detail\n" }
     expect read_file_bytes("packed") == [0xff, 0, 0, 0xff]
@@ -39,9 +39,9 @@ test "with no room for detail, pack says so and every cell arrives doubtful" wit
 test "pack doesn't say that it dropped detail if every cell arrives exactly" with scenarios {
   with_tool(() => {
     // No cell is doubtful, so the layer lists nothing, though it only fits at a coarser scale.
-    write_hand_stage("7")
+    write_small_stage("7")
     expect run_command("train s -o coder --confidence-bits 1 --page-bytes 8").exit_code == 0
-    write_file("in", List.filled(64, u8(150)))
+    write_file("in", "z".repeat(64))
     result = run_command("pack coder in --wear 7 -o packed")
     expect run_command("unpack coder packed -o cells") == CommandResult {}
     expect read_file_bytes("cells") == List.filled(64, u8(2))
@@ -51,7 +51,7 @@ test "pack doesn't say that it dropped detail if every cell arrives exactly" wit
 
 test "pack and unpack refuse bad input, and leave the output as it was" with scenarios {
   with_tool(() => {
-    write_hand_coder(3)
+    train_small_coder(3)
     write_file("out", "earlier")
     expect run_command("pack coder in --wear 8 -o out")
       == refusal(2, "the coder has no table for wear 8, only for [7]")
@@ -73,7 +73,7 @@ test "pack and unpack refuse bad input, and leave the output as it was" with sce
 
     write_file(
       "coder",
-      (read_file("coder") else panic("it was saved")).replace("51,100", "100,100"),
+      (read_file("coder") else panic("it was saved")).replace("98,110", "110,110"),
     )
     expect run_command("pack coder in --wear 7 -o out") == refusal(
       1,

@@ -5,22 +5,22 @@ import random
 import server/scenarios { CommandResult, read_file, run_command, write_file }
 import ../coders { Coder }
 import ../fixtures/printed { legend, odds_warning }
-import ../fixtures/stage_files { Room, write_hand_stage, write_stuck_stage }
+import ../fixtures/stage_files { Room, write_small_stage, write_stuck_stage }
 import ../main { refusal, with_tool }
 import ../tables
 import ../training { Untrainable }
 
 test "train saves a table for each stage, in order of wear" with scenarios {
   with_tool(() => {
-    write_hand_stage("10")
-    write_hand_stage("9")
+    write_small_stage("10")
+    write_small_stage("9")
     write_file("s/notes.txt", "other files are ignored")
     result = run_command("train s -o coder --confidence-bits 1 --page-bytes 2")
     expect result.exit_code == 0 and result.stderr == odds_warning(9) + odds_warning(10)
-    expect result.stdout.contains("   51-99      1           0      0.84\n")
+    expect result.stdout.contains("  98-109      1           0      0.84\n")
 
     // The odds are 4.5 / 0.5 and 3.5 / 1.5, and readings that weren't seen count as doubtful.
-    table = `{"low_bit":1,"boundaries":[51,100,150],"certainties":[219,84,84,219]}`
+    table = `{"low_bit":1,"boundaries":[98,110,122],"certainties":[219,84,84,219]}`
     expect read_file("coder")
       == `{"sizes":{"page_bytes":2,"allowance":3},"stages":[{"wear":9,"table":`
         + table
@@ -37,7 +37,7 @@ test "train refuses samples that it can't use, and saves nothing" with scenarios
     expect run_command("train s -o coder")
       == refusal(1, "the folder has no samples, such as 3000.readings and 3000.bits")
 
-    write_hand_stage("1")
+    write_small_stage("1")
     write_file("s/2.bits", "")
     expect run_command("train s -o coder") == refusal(2, `"s/2.readings": no such file or folder`)
     write_file("s/2.readings", "abc")
@@ -56,7 +56,7 @@ test "train refuses samples that it can't use, and saves nothing" with scenarios
 
 test "train checks its options" with scenarios {
   with_tool(() => {
-    write_hand_stage("1")
+    write_small_stage("1")
     expect run_command("train s -o s/1.bits") == refusal(2, "--out is one of the inputs")
     option = each("--allowance 4095", "--allowance 32769", "--page-bytes 0", "--confidence-bits 3")
     expect run_command("train s {option}").exit_code == 2

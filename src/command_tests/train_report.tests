@@ -2,58 +2,17 @@
 
 import server/scenarios { CommandResult, run_command, write_file }
 import ../fixtures/printed { legend, odds_warning }
-import ../fixtures/stage_files { write_hand_stage, write_small_stage, write_stuck_stage }
+import ../fixtures/stage_files { write_small_stage, write_stuck_stage }
 import ../main { refusal, with_tool }
-import ../reports
 import ../training { Untrainable }
 
-test "the report, worked by hand" with scenarios {
+test "the report, worked by hand, where the table's odds lose bits even with no limit"
+    with scenarios {
   with_tool(() => {
     // The guesses are wrong for one cell in 8, and the fine readings narrow that to one in 4 of
     // half the cells. So the guesses lose H(1/8) - H(1/4) / 2 = 0.543564 - 0.405639 bits for each
     // cell. With every cell doubtful, the table's odds cost 0.517740 bits for a right guess and
     // 1.729604 for a wrong one, which averages 0.669223.
-    write_hand_stage("7")
-    result = run_command("train s --page-bytes 2 --allowance 16")
-    expect result.exit_code == 0 and result.stderr == ""
-    expect result.stdout.starts_with(
-      reports.legend + "\n" + """
-        Wear 7: 16 cells, 2 guessed wrong
-
-        One bit of confidence
-          readings  guess  confidence  log odds
-              0-50      1           1      2.19
-             51-99      1           0      0.84
-           100-149      0           0      0.84
-           150-255      0           1      2.19
-
-          allowance  bits lost   share  pages cut  at table's odds
-                  2   137925.4  100.0%        1/1         263583.7
-                  3   137925.4  100.0%        1/1         263583.7
-               * 16        0.0    0.0%        0/1          81238.2
-           no limit        0.0    0.0%        0/1          81238.2
-
-        Two bits of confidence
-        """
-    )
-  })
-}
-
-test "the report leaves out a size that has no room, unless it's the coder's" with scenarios {
-  with_tool(() => {
-    write_file("s/1.readings", [u8(1), 1, 1, 1, 2, 2, 2, 2])
-    write_file("s/1.bits", [u8(0x0f)])
-    expect run_command("train s") == refusal(1, "at wear 1, {Untrainable.no_room.message}")
-    report = run_command("train s --confidence-bits 1").stdout
-    expect report.contains("One bit") and not report.contains("Two bits")
-
-    // Every guess is right, at log odds of 2.19, and so costs log2(1 + e^-2.19) bits.
-    expect report.ends_with("   no limit        0.0      -        0/1         153048.8\n")
-  })
-}
-
-test "the table's odds can lose bits even with no limit" with scenarios {
-  with_tool(() => {
     write_small_stage("7")
     report = """
       Wear 7: 16 cells, 2 guessed wrong
@@ -93,6 +52,19 @@ test "the table's odds can lose bits even with no limit" with scenarios {
     // No page is cut, so --fit keeps the plain tables.
     expect run_command("train s --page-bytes 2 --allowance 16{each("", " --fit")}")
       == CommandResult { stdout: legend + report }
+  })
+}
+
+test "the report leaves out a size that has no room, unless it's the coder's" with scenarios {
+  with_tool(() => {
+    write_file("s/1.readings", [u8(1), 1, 1, 1, 2, 2, 2, 2])
+    write_file("s/1.bits", [u8(0x0f)])
+    expect run_command("train s") == refusal(1, "at wear 1, {Untrainable.no_room.message}")
+    report = run_command("train s --confidence-bits 1").stdout
+    expect report.contains("One bit") and not report.contains("Two bits")
+
+    // Every guess is right, at log odds of 2.19, and so costs log2(1 + e^-2.19) bits.
+    expect report.ends_with("   no limit        0.0      -        0/1         153048.8\n")
   })
 }
 
