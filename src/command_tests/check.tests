@@ -1,11 +1,35 @@
 // Tests `check`.
 
 import server/scenarios { CommandResult, run_command, write_file }
-import ../fixtures/coder_files { write_other_coder }
+import ../fixtures/coder_files { SavedStage, write_coder }
 import ../fixtures/printed { legend, only_size }
 import ../fixtures/stage_files { CoarseStage, Room, write_small_stage }
 import ../main { refusal, with_tool }
 import ../tables { ConfidenceBits }
+
+// A coder that wasn't trained on any of these tests' samples.
+fn write_other_coder() {
+  write_coder(page_bytes: 24, allowance: 36, stages: [
+    SavedStage {
+      wear: 5,
+      low_bit: 1,
+      boundaries: [100, 109, 118],
+      certainties: [600, 100, 100, 600],
+    },
+    SavedStage {
+      wear: 7,
+      low_bit: 1,
+      boundaries: [107, 108, 110],
+      certainties: [450, 120, 60, 380],
+    },
+    SavedStage {
+      wear: 4242,
+      low_bit: 1,
+      boundaries: [106, 109, 112],
+      certainties: [500, 150, 140, 480],
+    },
+  ])
+}
 
 test "check measures the saved tables, even on samples that train would refuse" with scenarios {
   with_tool(() => {
@@ -101,16 +125,14 @@ test "check refuses bad coders as pack does, and bad samples as train does" with
 test "check takes the longest odds that a coder can hold, though every guess is wrong"
     with scenarios {
   with_tool(() => {
-    table = `{"low_bit":1,"boundaries":[1,2,3],"certainties":[65535,65535,65535,65535]}`
-    write_file(
-      "coder",
-      `{"sizes":{"page_bytes":1,"allowance":1},"stages":[{"wear":7,"table":` + table + "}]}",
-    )
+    certainties = List.filled(4, 65_535)
+    stage = SavedStage { wear: 7, low_bit: 1, boundaries: [1, 2, 3], certainties }
+    write_coder(page_bytes: 1, allowance: 1, stages: [stage])
     write_file("s/7.readings", "aaaaaaaa")
     write_file("s/7.bits", [u8(0xff)])
 
     // Each cell costs 655.35 / ln 2 bits.
-    report = run_command("check coder s").stdout
+    report = run_command("check coder.json s").stdout
     expect report.contains("Wear 7: 8 cells, 8 guessed wrong\n")
     expect report.ends_with("   no limit        0.0      -        0/1      945470195.0\n")
   })

@@ -1,8 +1,30 @@
 // Tests `unpack --wear --odds-step`, which writes log odds.
 
 import server/scenarios { CommandResult, read_file, read_file_bytes, run_command, write_file }
-import ../fixtures/coder_files { two_bit_page, write_lettered_coder, write_two_bit_coder }
+import ../fixtures/coder_files { SavedStage, write_coder, write_lettered_coder }
 import ../main { refusal, with_tool }
+
+// A coder with two stages, and sixteen cells to a page.
+fn write_two_bit_coder() {
+  young = SavedStage {
+    wear: 1000,
+    low_bit: 1,
+    boundaries: [115, 123, 128, 131, 135, 140, 148],
+    certainties: [1594, 1105, 706, 612, 330, 658, 975, 1281],
+  }
+
+  worn = SavedStage {
+    wear: 6000,
+    low_bit: 1,
+    boundaries: [119, 125, 129, 131, 132, 136, 143],
+    certainties: [822, 289, 123, 66, 52, 107, 282, 756],
+  }
+
+  write_coder(page_bytes: 2, allowance: 14, stages: [young, worn])
+}
+
+// A page of that coder's, which has cells of every guess and confidence.
+const two_bit_page = "\u{18}3\u{1}(D\u{e}BBC\u{8}*\u{2}\0\0"
 
 fn read_signed(path: Str) -> List<Int> {
   bytes = read_file_bytes(path) else panic("it was saved")
@@ -40,14 +62,21 @@ test "unpack gives log odds only if it's asked to" with scenarios {
 
 test "cut pages get the same log odds as whole ones, by the stage that's named" with scenarios {
   with_tool(() => {
-    write_file(
-      "coder.json",
-      `{"sizes":{"page_bytes":4,"allowance":7},"stages":[`
-        + `{"wear":1000,"table":{"low_bit":0,"boundaries":[125,131,137],`
-        + `"certainties":[1200,90,95,1100]}},`
-        + `{"wear":6000,"table":{"low_bit":0,"boundaries":[120,131,142],`
-        + `"certainties":[795,164,186,735]}}]}`,
-    )
+    write_coder(page_bytes: 4, allowance: 7, stages: [
+      SavedStage {
+        wear: 1000,
+        low_bit: 0,
+        boundaries: [125, 131, 137],
+        certainties: [1200, 90, 95, 1100],
+      },
+      SavedStage {
+        wear: 6000,
+        low_bit: 0,
+        boundaries: [120, 131, 142],
+        certainties: [795, 164, 186, 735],
+      },
+    ])
+
     packed = "\0\0\0\0a\u{10}\u{1e}\0\0\0\0\u{3}|\u{6}"
     sure = "\u{7f}"
     expect run_command("unpack coder.json --odds-step 3 --wear 6000", input: packed)
