@@ -1,7 +1,8 @@
 // Tests `pack` and `unpack`, and what they may write to.
 
 import server/scenarios { CommandResult, read_file, read_file_bytes, run_command, write_file }
-import ../fixtures/coder_files { write_lettered_coder }
+import ../fixtures/coder_files { SavedStage, lettered_stage, write_coder, write_lettered_coder }
+import ../fixtures/printed { unpacked_cells }
 import ../fixtures/stage_files { write_small_stage }
 import ../main { refusal, with_tool }
 
@@ -80,6 +81,70 @@ test "pack and unpack refuse bad input, and leave the output as it was" with sce
       "the coder isn't valid: \"stages[0].table\": the boundaries have to be strictly increasing",
     )
     expect read_file("out") == "earlier"
+  })
+}
+
+// Two pages of 32 cells, as they're read and as they're packed into 13 bytes. The second is cut.
+const whole_page = "hhaaehhahaahgahahhhhhaaaahhghhaa"
+const cut_page = "bhaefaaahhcahfbahfhaahhaafachaaa"
+const packed_whole_page = "sY\u{1f}>a$.\u{14}A\u{18}R'\0"
+const packed_cut_page = "\u{1a}3g\u{12}a\u{1c}2\u{4}b\u{19}O\u{4}L"
+const stage_of_pages = SavedStage { ..lettered_stage, low_bit: 0 }
+
+test "pack prints every page before a partial one, and counts the cut ones" with scenarios {
+  with_tool(() => {
+    write_coder(page_bytes: 4, allowance: 13, stages: [stage_of_pages])
+    expect run_command("pack coder.json --wear 3000", input: whole_page + cut_page)
+      == CommandResult {
+        stdout: packed_whole_page + packed_cut_page,
+        stderr: "flashconf: 1 of 2 pages dropped some detail\n",
+      }
+
+    expect run_command("pack coder.json --wear 3000", input: cut_page + whole_page[..31])
+      == CommandResult {
+        ..refusal(1, "page 2 has only 31 of its 32 bytes"),
+        stdout: packed_cut_page,
+      }
+  })
+}
+
+test "unpack prints every page before a damaged one" with scenarios {
+  with_tool(() => {
+    write_coder(page_bytes: 4, allowance: 13, stages: [stage_of_pages])
+    damaged = "sY\u{1f}>" + "\0".repeat(8) + "\u{1}"
+    result = run_command("unpack coder.json", input: packed_whole_page + packed_cut_page + damaged)
+    expect result == CommandResult {
+      ..refusal(1, "page 3 is damaged: its padding isn't zero"),
+      stdout: unpacked_cells(
+        "77661776766756767777766667757766" + "45413444552453447376677663627666"
+      ),
+    }
+  })
+}
+
+test "pack prints no page with a coder whose boundaries repeat" with scenarios {
+  with_tool(() => {
+    stage = SavedStage { ..stage_of_pages, boundaries: [98, 99, 100, 101, 101, 103, 104] }
+    write_coder(page_bytes: 4, allowance: 13, stages: [stage])
+    expect run_command("pack coder.json --wear 3000", input: whole_page) == refusal(
+      1,
+      "the coder isn't valid: \"stages[0].table\": the boundaries have to be strictly increasing",
+    )
+  })
+}
+
+test "an input as --out is refused before a bad coder, and a file with bytes after one"
+    with scenarios {
+  with_tool(() => {
+    command = "{each("pack", "unpack --odds-step 50")} coder.json --wear 8 -o r"
+    write_file("r", "abcdefgh")
+    write_file("coder.json", "[]")
+    expect run_command("{command} r") == refusal(2, "--out is one of the inputs")
+    expect run_command(command, input: "").stderr.contains("the coder isn't valid")
+
+    write_lettered_coder()
+    expect run_command(command, input: "")
+      == refusal(2, "the coder has no table for wear 8, only for [3000]")
   })
 }
 

@@ -1,6 +1,7 @@
 // Tests `simulate`.
 
 import server/scenarios { CommandResult, read_file_bytes, run_command, write_file }
+import ../fixtures/stage_files { write_cramped_stage }
 import ../main { refusal, with_tool }
 import ../simulation
 
@@ -21,5 +22,14 @@ test "simulate writes nothing if it would replace a sample" with scenarios {
     expect run_command("simulate s --bytes 2") == refusal(2, `"s/3000.bits": it already exists`)
     expect read_file_bytes("s/3000.bits") == "mine".bytes
     expect read_file_bytes("s/1000.readings") is none
+  })
+}
+
+test "simulate writes none of the stages that are named if a later one exists" with scenarios {
+  with_tool(() => {
+    write_cramped_stage("7")
+    expect run_command("simulate s --wear 5 --wear 7 --bytes 4")
+      == refusal(2, `"s/7.readings": it already exists`)
+    expect read_file_bytes("s/5.readings") is none and read_file_bytes("s/5.bits") is none
   })
 }

@@ -2,7 +2,7 @@
 
 import server/scenarios { CommandResult, run_command, write_file }
 import ../fixtures/printed { legend, odds_warning }
-import ../fixtures/stage_files { write_small_stage, write_stuck_stage }
+import ../fixtures/stage_files { write_cramped_stage, write_small_stage, write_stuck_stage }
 import ../main { refusal, with_tool }
 import ../training { Untrainable }
 
@@ -65,6 +65,36 @@ test "the report leaves out a size that has no room, unless it's the coder's" wi
 
     // Every guess is right, at log odds of 2.19, and so costs log2(1 + e^-2.19) bits.
     expect report.ends_with("   no limit        0.0      -        0/1         153048.8\n")
+  })
+}
+
+test "the whole report, where only one bit of confidence has room" with scenarios {
+  with_tool(() => {
+    write_cramped_stage("7")
+    report = """
+      Wear 7: 32 cells, 2 guessed wrong
+
+      One bit of confidence
+        readings  guess  confidence  log odds
+             0-1      0           1      3.36
+             2-2      0           0      1.09
+             3-3      1           0      0.84
+           4-255      1           1      2.94
+
+        allowance  bits lost   share  pages cut  at table's odds
+                4   121355.8  100.0%        1/1         331412.1
+                5   121355.8  100.0%        1/1         331412.1
+                6   121355.8  100.0%        1/1         331412.1
+             * 12        0.0    0.0%        0/1          45310.4
+         no limit        0.0    0.0%        0/1          45310.4
+
+      """
+
+    command = "train s --page-bytes 4 --allowance 12"
+    expect run_command("{command} --confidence-bits 1") == CommandResult { stdout: legend + report }
+    expect run_command(command) == refusal(1, "at wear 7, {Untrainable.no_room.message}")
+    expect run_command("{command} --confidence-bits 1 --out s/7.bits")
+      == refusal(2, "--out is one of the inputs")
   })
 }
 

@@ -4,7 +4,7 @@ import json
 import server/scenarios { CommandResult, read_file, run_command, write_file }
 import ../coders { Coder }
 import ../evidence { Wear }
-import ../fixtures/printed { legend, odds_warning, only_size, order_warning }
+import ../fixtures/printed { legend, odds_warning, only_size, order_warning, unpacked_cells }
 import ../fixtures/stage_files { CoarseStage, Room, write_small_stage, write_stuck_stage }
 import ../main { refusal, with_tool }
 import ../tables { ConfidenceBits, Table }
@@ -106,8 +106,8 @@ test "train warns of a level of stuck cells, and still saves its table" with sce
       + "5454555444453504144545545445535454455554555414544455445454455544"
       + "5454545445445434555452504555445455544154554454545545445244443554"
       + "5254445444545254454554545025555444445554445455545454445454445554"
-    cells = digits.bytes.map(digit => digit - '0').into_text() else panic("they are ASCII")
-    expect run_command("unpack coder.json packed") == CommandResult { stdout: cells }
+    expect run_command("unpack coder.json packed")
+      == CommandResult { stdout: unpacked_cells(digits) }
   })
 }
 

@@ -2,6 +2,7 @@
 
 import server/scenarios { CommandResult, read_file, read_file_bytes, run_command, write_file }
 import ../fixtures/coder_files { SavedStage, write_coder, write_lettered_coder }
+import ../fixtures/printed { unpacked_cells }
 import ../main { refusal, with_tool }
 
 // A coder with two stages, and sixteen cells to a page.
@@ -54,9 +55,8 @@ test "unpack gives log odds only if it's asked to" with scenarios {
     expect run_command("unpack coder.json packed --wear 1000 --odds-step 10")
       == CommandResult { stdout: "a!\u{7f}ùB\u{7f}\u{7f}ÒaaÁ\u{7f}!" }
 
-    cells: List<u8> = [4, 0, 6, 1, 3, 2, 6, 6, 1, 5, 4, 4, 1, 7, 6, 0]
     expect run_command("unpack coder.json packed")
-      == CommandResult { stdout: cells.into_text() else panic("they are ASCII") }
+      == CommandResult { stdout: unpacked_cells("4061326615441760") }
   })
 }
 
