@@ -7,7 +7,7 @@ pub const reading_count = 256
 pub type Wear = u32  // how many times the cells have been programmed and erased
 
 // Cells as they were read and written. `written` has a bit for each reading, lowest bit first.
-pub data Samples { readings: [u8], written: [u8] } where readings.size == 8 * written.size
+pub data Samples { readings: List<u8>, written: List<u8> } where readings.size == 8 * written.size
 
 // The cells of some group, by the bit that was written to them.
 pub data Tally { zeros: Size = 0, ones: Size = 0 }

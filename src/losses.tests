@@ -1,4 +1,3 @@
-import ./evidence { Samples }
 import ./simulation
 
 const one_bit = Table(0, [120, 131, 140], [9, 1, 1, 9])
@@ -13,7 +12,7 @@ test "a delivery matches a plain count, one page and one cell at a time" (
   extra: Few,
 ) {
   table = each(one_bit, two_bits)
-  (readings, _) = simulation.simulate(20_000, byte_count, seed)
+  readings = simulation.simulate(20_000, byte_count, seed).readings
   allowance = page_bytes + extra - 1
   var expected = Delivery {}, packer = Packer()
   for page in readings.chunks(8 * page_bytes) {
@@ -30,17 +29,17 @@ test "a delivery matches a plain count, one page and one cell at a time" (
 }
 
 test "with no limit the controller gets the table's bands, and with no room only the guesses" {
-  (readings, written) = simulation.simulate(20_000, 205, 1)
-  tallies = evidence.histogram(Samples { readings, written })
+  samples = simulation.simulate(20_000, 205, 1)
+  tallies = evidence.histogram(samples)
   bands = two_bits.band_ranges().map(((first, end)) => evidence.total(tallies[first..end]))
 
-  whole = deliver(readings, two_bits, 50, none)
+  whole = deliver(samples.readings, two_bits, 50, none)
   expect whole.page_count == 5 and whole.cut_count == 0
   expect whole.arrivals[0] == [0, 0, 0, evidence.total(tallies[..110]).cells()]
   expect whole.arrivals[5] == [0, evidence.total(tallies[137..143]).cells(), 0, 0]
   expect whole.unknown_bits(two_bits, tallies).is_near(evidence.unknown_bits(bands), 1e-9)
 
-  bare = deliver(readings, two_bits, 50, 50)
+  bare = deliver(samples.readings, two_bits, 50, 50)
   expect bare.cut_count == 5
   sides = [evidence.total(tallies[131..]), evidence.total(tallies[..131])]
   expect bare.unknown_bits(two_bits, tallies).is_near(evidence.unknown_bits(sides), 1e-9)

@@ -5,7 +5,7 @@ import cli
 import io
 import json
 import ./coders { Coder, PageBytes, Sizes, Stage }
-import ./evidence { Samples, Wear }
+import ./evidence { Wear }
 import ./fitting { Trial }
 import ./odds { Lookup }
 import ./outputs { WouldReplace }
@@ -106,8 +106,7 @@ fn run_simulate(folder: Path, options: Simulate) {
 
   io.make_folders(folder)
   for wear in stages {
-    (readings, written) = simulation.simulate(wear, options.bytes, options.seed)
-    sample_files.save(folder, wear, Samples { readings, written })
+    sample_files.save(folder, wear, simulation.simulate(wear, options.bytes, options.seed))
   }
 }
 
@@ -131,8 +130,8 @@ fn run_train(folder: Path, out: Path?, options: Train) {
   var stages = List<Stage>(), warnings = List<(Wear, Warning)>()
   var sections: List<Text> = [reports.legend]
   for wear in wears {
-    (readings, written) = sample_files.load(folder, wear)
-    tallies = evidence.histogram(Samples { readings, written })
+    samples = sample_files.load(folder, wear)
+    tallies = evidence.histogram(samples)
 
     // The report compares both sizes of table, but only the coder's own has to be possible.
     var compared = List<Entry>()
@@ -144,13 +143,13 @@ fn run_train(folder: Path, out: Path?, options: Train) {
       }
 
       fitted = if options.fit {
-        fitting.fit(plain, Trial { readings, tallies, sizes })
+        fitting.fit(plain, Trial { readings: samples.readings, tallies, sizes })
       } else {
         none
       }
 
       table = fitted else plain
-      rows = reports.measure(readings, tallies, table, sizes)
+      rows = reports.measure(samples.readings, tallies, table, sizes)
       if is_chosen {
         stages.push(Stage { wear, table })
         if not training.is_in_order(table, tallies) { warnings.push((wear, :out_of_order)) }
@@ -193,11 +192,11 @@ fn run_check(coder_path: Path, folder: Path) {
   var sections: List<Text> = [reports.legend]
   for wear in sample_files.list_stages(folder) {
     table = saved_table(coder, wear)
-    (readings, written) = sample_files.load(folder, wear)
-    if readings.is_empty() { fail Refusal.no_cells(wear) }
+    samples = sample_files.load(folder, wear)
+    if samples.readings.is_empty() { fail Refusal.no_cells(wear) }
 
-    tallies = evidence.histogram(Samples { readings, written })
-    rows = reports.measure(readings, tallies, table, coder.sizes)
+    tallies = evidence.histogram(samples)
+    rows = reports.measure(samples.readings, tallies, table, coder.sizes)
     sections.push(reports.describe_stage(wear, tallies, [Entry { table, rows }], coder.sizes))
   }
 

@@ -38,16 +38,16 @@ fn parse_wear(text: Str) -> Wear? {
   if text == "{wear}" { wear } else { none }
 }
 
-// Returns a stage's readings and its written bits.
-pub fn load(folder: Path, wear: Wear) -> (List<u8>, List<u8>) {
-  claim if succeeds { result.0.size == 8 * result.1.size }
+pub fn load(folder: Path, wear: Wear) -> Samples {
+  claim if succeeds { result.readings.size == 8 * result.written.size }
 
-  (readings, written) = (io.read(readings_path(folder, wear)), io.read(bits_path(folder, wear)))
+  readings = io.read(readings_path(folder, wear))
+  written = io.read(bits_path(folder, wear))
   if readings.size != 8 * written.size {
     fail BadSamples.unpaired(wear, readings.size, 8 * written.size)
   }
 
-  (readings, written)
+  Samples { readings, written }
 }
 
 pub type BadSamples = no_stages | name(Text) | unpaired(Wear, readings: Int, bits: Int)

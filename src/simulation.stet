@@ -4,7 +4,7 @@
 // bell curve, and with wear the two curves widen and drift together.
 
 import random
-import ./evidence { Wear }
+import ./evidence { Samples, Wear }
 
 data Curve { mean: F64, spread: F64 }
 
@@ -21,8 +21,8 @@ fn curves(wear: Wear) -> [Curve; 2] {
 // Each run of this many cells has its own generator, so the result is the same on any machine.
 const cells_per_stream = 1 << 16
 
-// Returns a reading for each cell, and the random bits that were written to them.
-pub fn simulate(wear: Wear, byte_count: Size, seed: u32) -> (List<u8>, List<u8>) {
+// Writes random bits to eight cells for each byte, and reads them back.
+pub fn simulate(wear: Wear, byte_count: Size, seed: u32) -> Samples {
   stage_seed = (u64(seed) << 32) | u64(wear)
   var bit_source = random.new(stage_seed)
   written = bit_source.bytes(byte_count)
@@ -40,5 +40,5 @@ pub fn simulate(wear: Wear, byte_count: Size, seed: u32) -> (List<u8>, List<u8>)
     }
   })
 
-  (readings, written)
+  Samples { readings, written }
 }

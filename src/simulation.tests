@@ -1,10 +1,8 @@
-import ./evidence { Samples }
-
 fn wrong_share(wear: Wear, boundary: Size) -> F64 {
-  (readings, written) = simulate(wear, 10_000, 1)
-  tallies = evidence.histogram(Samples { readings, written })
+  samples = simulate(wear, 10_000, 1)
+  tallies = evidence.histogram(samples)
   wrong = evidence.total(tallies[..boundary]).zeros + evidence.total(tallies[boundary..]).ones
-  F64(wrong) / F64(readings.size)
+  F64(wrong) / F64(samples.readings.size)
 }
 
 test "new cells read back cleanly, and worn ones as often as the curves say" {
@@ -16,6 +14,6 @@ test "new cells read back cleanly, and worn ones as often as the curves say" {
 
 test "a seed repeats its cells, and another seed or stage has others" {
   expect simulate(5, 8, 1) == simulate(5, 8, 1)
-  expect simulate(5, 8, 1).1 != simulate(5, 8, 2).1
-  expect simulate(5, 8, 1).1 != simulate(6, 8, 1).1
+  expect simulate(5, 8, 1).written != simulate(5, 8, 2).written
+  expect simulate(5, 8, 1).written != simulate(6, 8, 1).written
 }

@@ -9,8 +9,9 @@ test "simulate writes a pair of files for each stage" with scenarios {
   with_tool(() => {
     expect run_command("simulate s --bytes 2 --seed 7 --wear 5 --wear 9 --wear 5")
       == CommandResult {}
-    (readings, written) = simulation.simulate(9, 2, 7)
-    expect read_file_bytes("s/9.readings") == readings and read_file_bytes("s/9.bits") == written
+    samples = simulation.simulate(9, 2, 7)
+    expect read_file_bytes("s/9.readings") == samples.readings
+    expect read_file_bytes("s/9.bits") == samples.written
     expect read_file_bytes("s/5.readings")?.size == 16
     expect read_file_bytes("s/1000.readings") is none
   })
