@@ -1,17 +1,10 @@
-// Searches a trained table's rivals for one that loses less at the coder's allowance.
-//
-// A loss here is the report's figure at the table's odds, measured by really packing the samples.
-// It's rounded as the report's is, so that rounding error can't decide between equal tables.
+// Searches a trained table's rivals for one that loses less at the coder's allowance. A loss here
+// is `Trial.loss`, which is the last column of the report's starred row.
 
-import ./coders { Sizes }
-import ./evidence { Histogram }
-import ./losses { Delivery }
 import ./rivals { Boundaries }
 import ./tables { Bit, Table }
 import ./training
-
-// A stage's samples with their histogram, and the sizes that they're packed at.
-pub data Trial { readings: [u8], tallies: Histogram, sizes: Sizes }
+import ./trials { Trial }
 
 // Returns a table to use in place of the plain one, or none to keep that.
 pub fn fit(plain: Table, trial: Trial) -> Table? {
@@ -50,23 +43,8 @@ fn grow_rivals(plain: Table, trial: Trial) -> List<Boundaries> {
   grown
 }
 
-fn Trial.deliver(self, table: Table) -> Delivery {
-  losses.deliver(@readings, table, @sizes.page_bytes, @sizes.allowance)
-}
-
-fn Trial.loss(self, table: Table) -> F64 { @loss_of(@deliver(table).bits_at_odds(table, @tallies)) }
-
-// Returns a figure that the table's loss can't be under. It needs no packing, so it's quick.
-fn Trial.least_possible_loss(self, table: Table) -> F64 {
-  @loss_of(losses.least_bits_at_odds(table, @tallies))
-}
-
-fn Trial.loss_of(self, bits_at_odds: F64) -> F64 {
-  losses.figure(bits_at_odds - evidence.unknown_bits(@tallies), @readings.size)
-}
-
 data Search {
-  trial: Trial,
+  trial: read Trial,
   low_bit: Bit,
   best: Boundaries,
   least: F64,                      // the best's loss

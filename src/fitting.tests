@@ -1,5 +1,6 @@
 import random
-import ./evidence { Samples }
+import ./coders { Sizes }
+import ./evidence { Histogram, Samples }
 import ./reports
 import ./tables { Boundary }
 
@@ -20,8 +21,8 @@ fn Scene.sizes(self) -> Sizes {
   Sizes { page_bytes: @page_bytes, allowance: @page_bytes + @page_bytes * @spare_eighths / 8 }
 }
 
-// Returns the readings and their histogram. About one cell in 64 is stuck at a random reading.
-fn Scene.samples(self) -> (List<u8>, Histogram) {
+// About one cell in 64 is stuck at a random reading.
+fn Scene.trial(self) -> Trial {
   var rng = random.new(@seed)
   written = rng.bytes(@byte_count)
   readings = List.filled_by(8 * @byte_count, cell => {
@@ -30,13 +31,12 @@ fn Scene.samples(self) -> (List<u8>, Histogram) {
     u8(if rng.below(64) == 0 { rng.below(256) } else { (@middle + @step * steps).clamp(0, 255) })
   })
 
-  (readings, evidence.histogram(Samples { readings, written }))
+  Trial(Samples { readings, written }, @sizes())
 }
 
 // Reads a table's loss from the report, and whether it cut any page.
 fn reported(table: Table, trial: Trial) -> (F64, Bool) {
-  rows = reports.measure(trial.readings, trial.tallies, table, trial.sizes)
-  report = reports.describe_stage(0, trial.tallies, [reports.Entry { table, rows }], trial.sizes)
+  report = reports.describe_stage(0, trial, [reports.measure(table, trial)])
   row = report.lines().first_where(line => line.contains("*")) else panic("the coder has a row")
   [_, _, _, _, cut, loss] = row.words().list() else panic("the row has all of its columns")
   (loss.to_float() else panic("it's a number"), not cut.starts_with("0/"))
@@ -61,8 +61,8 @@ fn single_moves(table: Table, tallies: Histogram) -> List<Table> {
 }
 
 fn Scene.expect_rules(self) {
-  (readings, tallies) = @samples()
-  trial = Trial { readings, tallies, sizes: @sizes() }
+  trial = @trial()
+  tallies = trial.tallies
   plain = training.train(tallies, @bits) catch _ { return }
   (plain_loss, is_cut) = reported(plain, trial)
   fitted = fit(plain, trial)
@@ -119,14 +119,13 @@ test "the search goes on when one round of moves isn't enough" {
 }
 
 test "no rival loses less than its least possible loss" (scene: Scene) {
-  (readings, tallies) = scene.samples()
-  trial = Trial { readings, tallies, sizes: scene.sizes() }
-  plain = training.train(tallies, scene.bits) catch _ { return }
+  trial = scene.trial()
+  plain = training.train(trial.tallies, scene.bits) catch _ { return }
 
   // A few random moves make levels that are empty, out of order or too wide to send.
   var rng = random.stream(scene.seed, 1), table = plain
   for _ in 0..8 {
     expect trial.least_possible_loss(table) <= trial.loss(table)
-    table = rng.choice(single_moves(table, tallies)) else panic("some boundary has room")
+    table = rng.choice(single_moves(table, trial.tallies)) else panic("some boundary has room")
   }
 }

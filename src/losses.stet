@@ -102,9 +102,6 @@ pub fn least_bits_at_odds(table: Table, tallies: Histogram) -> F64 {
   best_case.bits_at_odds(table, tallies)
 }
 
-// Turns the bits that some cells lose into the report's figure, which is for a million cells.
-pub fn figure(bits: F64, cell_count: Size) -> F64 { (1e6 * bits / F64(cell_count)).round_to(1) }
-
 // What one thread has delivered, and its scratch space.
 data Worker {
   delivery: Delivery = Delivery {},

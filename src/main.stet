@@ -6,7 +6,7 @@ import io
 import json
 import ./coders { Coder, PageBytes, Sizes, Stage }
 import ./evidence { Wear }
-import ./fitting { Trial }
+import ./fitting
 import ./odds { Lookup }
 import ./outputs { WouldReplace }
 import ./reports { Entry }
@@ -15,6 +15,7 @@ import ./simulation
 import ./tables { ConfidenceBits, Table }
 import ./training { Untrainable }
 import ./transfer
+import ./trials { Trial }
 
 // Squeezes fine flash readings into a best-guess bit and a bit or two of confidence.
 type Command =
@@ -130,38 +131,32 @@ fn run_train(folder: Path, out: Path?, options: Train) {
   var stages = List<Stage>(), warnings = List<(Wear, Warning)>()
   var sections: List<Text> = [reports.legend]
   for wear in wears {
-    samples = sample_files.load(folder, wear)
-    tallies = evidence.histogram(samples)
+    trial = Trial(sample_files.load(folder, wear), sizes)
 
     // The report compares both sizes of table, but only the coder's own has to be possible.
     var compared = List<Entry>()
     for bits in 1..=2 {
       is_chosen = bits == options.confidence_bits
-      plain = training.train(tallies, bits) catch reason {
+      plain = training.train(trial.tallies, bits) catch reason {
         if is_chosen { fail Refusal.untrainable(wear, reason) }
         continue
       }
 
-      fitted = if options.fit {
-        fitting.fit(plain, Trial { readings: samples.readings, tallies, sizes })
-      } else {
-        none
-      }
-
+      fitted = if options.fit { fitting.fit(plain, trial) } else { none }
       table = fitted else plain
-      rows = reports.measure(samples.readings, tallies, table, sizes)
+      entry = reports.measure(table, trial, is_fitted: fitted is not none)
       if is_chosen {
         stages.push(Stage { wear, table })
-        if not training.is_in_order(table, tallies) { warnings.push((wear, :out_of_order)) }
-        if not options.fit and reports.is_worse_than_guesses(rows, sizes.allowance) {
+        if not training.is_in_order(table, trial.tallies) { warnings.push((wear, :out_of_order)) }
+        if not options.fit and reports.is_worse_than_guesses(entry.rows, sizes.allowance) {
           warnings.push((wear, :worse_than_guesses))
         }
       }
 
-      compared.push(Entry { table, rows, is_fitted: fitted is not none })
+      compared.push(entry)
     }
 
-    sections.push(reports.describe_stage(wear, tallies, compared, sizes))
+    sections.push(reports.describe_stage(wear, trial, compared))
   }
 
   // The warnings come first, since a closed pipe can end the run after the coder has been saved.
@@ -192,12 +187,9 @@ fn run_check(coder_path: Path, folder: Path) {
   var sections: List<Text> = [reports.legend]
   for wear in sample_files.list_stages(folder) {
     table = saved_table(coder, wear)
-    samples = sample_files.load(folder, wear)
-    if samples.readings.is_empty() { fail Refusal.no_cells(wear) }
-
-    tallies = evidence.histogram(samples)
-    rows = reports.measure(samples.readings, tallies, table, coder.sizes)
-    sections.push(reports.describe_stage(wear, tallies, [Entry { table, rows }], coder.sizes))
+    trial = Trial(sample_files.load(folder, wear), coder.sizes)
+    if trial.cell_count() == 0 { fail Refusal.no_cells(wear) }
+    sections.push(reports.describe_stage(wear, trial, [reports.measure(table, trial)]))
   }
 
   io.with_stdout(add => add(sections.join("\n")))

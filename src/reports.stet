@@ -3,8 +3,8 @@
 import unicode
 import ./coders { Sizes }
 import ./evidence { Histogram, Tally, Wear }
-import ./losses
 import ./tables { Table }
+import ./trials { Trial }
 
 pub const legend = """
   Loss is measured against the fine readings, in bits for each million cells, and as a share of what
@@ -24,26 +24,32 @@ pub data Row {
 }
 
 // A table to report on, with its rows. It's fitted if it took the plain table's place.
-pub data Entry { table: Table, rows: List<Row>, is_fitted: Bool = false }
+pub data Entry { table: Table, rows: List<Row>, is_fitted: Bool }
 
-// Returns a row for each allowance that the report shows. `tallies` is the samples' histogram.
-pub fn measure(readings: [u8], tallies: Histogram, table: Table, sizes: Sizes) -> List<Row> {
-  // These bits stay unknown if the controller is sent the fine readings, or only the guesses.
-  (fine, guessed) = (evidence.unknown_bits(tallies), evidence.unknown_bits(sides(table, tallies)))
-  most = guessed - fine
-  allowances_to_try(sizes).map(allowance => {
-    delivery = losses.deliver(readings, table, sizes.page_bytes, allowance)
-    lost = delivery.unknown_bits(table, tallies) - fine
+// Gives the table a row for each allowance that the report shows.
+pub fn measure(table: Table, trial: Trial, is_fitted: Bool = false) -> Entry {
+  // These bits stay unknown if the controller is sent only the guesses.
+  guessed = evidence.unknown_bits(sides(table, trial.tallies))
+  most = guessed - trial.fine_bits
+  rows = allowances_to_try(trial.sizes).map(allowance => {
+    delivery = trial.deliver_at(table, allowance)
+    unknown = delivery.unknown_bits(table, trial.tallies)
     Row {
       allowance,
-      lost: losses.figure(lost, readings.size),
+      lost: trial.loss_of(unknown),
       // If the guesses lose nothing but rounding error, there's nothing to take a share of.
-      percent: if most > 1e-9 * guessed { 100.0 * lost / most } else { none },
+      percent: if most > 1e-9 * guessed {
+        100.0 * (unknown - trial.fine_bits) / most
+      } else {
+        none
+      },
       cut_count: delivery.cut_count,
       page_count: delivery.page_count,
-      lost_at_odds: losses.figure(delivery.bits_at_odds(table, tallies) - fine, readings.size),
+      lost_at_odds: trial.loss_at_odds(table, delivery),
     }
   })
+
+  Entry { table, rows, is_fitted }
 }
 
 // Whether pages are cut at this allowance, and a decoder at the table's odds then loses more than
@@ -61,20 +67,20 @@ fn sides(table: Table, tallies: Histogram) -> [Tally; 2] {
 }
 
 // The tables all make the same guess.
-pub fn describe_stage(wear: Wear, tallies: Histogram, entries: [Entry], sizes: Sizes) -> Text {
+pub fn describe_stage(wear: Wear, trial: Trial, entries: [Entry]) -> Text {
   require entries.size > 0
 
   low_bit = entries[0].table.low_bit
-  [below, above] = sides(entries[0].table, tallies)
+  [below, above] = sides(entries[0].table, trial.tallies)
   (cells, wrong) = (below.plus(above).cells(), below.wrong(low_bit) + above.wrong(1 - low_bit))
 
   var text = "Wear {wear}: {cells.with_commas()} cells, {wrong.with_commas()} guessed wrong\n"
   for Entry { table, rows, is_fitted } in entries {
     text += if table.top_confidence() == 1 { "\nOne bit" } else { "\nTwo bits" }
     text += " of confidence"
-    if is_fitted { text += ", fitted to {sizes.allowance} bytes" }
+    if is_fitted { text += ", fitted to {trial.sizes.allowance} bytes" }
     text += "\n{describe_table(table)}\n"
-    text += describe_losses(rows, sizes)
+    text += describe_losses(rows, trial.sizes)
   }
 
   text

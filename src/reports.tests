@@ -5,9 +5,8 @@ import ./training
 
 // Returns a column of the report's losses, from the smallest allowance to no limit.
 fn reported(heading: Str, samples: Samples, table: Table, sizes: Sizes) -> List<F64> {
-  tallies = evidence.histogram(samples)
-  rows = measure(samples.readings, tallies, table, sizes)
-  report = describe_stage(0, tallies, [Entry { table, rows }], sizes)
+  trial = Trial(samples, sizes)
+  report = describe_stage(0, trial, [measure(table, trial)])
   lines = report.lines()
   top = lines.find_where(line => line.contains(heading)) else panic("the column is missing")
 
