@@ -4,14 +4,14 @@
 import cli
 import io
 import json
-import ./coders { Coder, PageBytes, Sizes, Stage }
+import ./coders { Coder, PageBytes, Sizes }
 import ./evidence { Wear }
-import ./fitting
 import ./odds { Lookup }
 import ./outputs { WouldReplace }
-import ./reports { Entry }
+import ./reports
 import ./sample_files
 import ./simulation
+import ./stages
 import ./tables { ConfidenceBits, Table }
 import ./training { Untrainable }
 import ./transfer
@@ -42,6 +42,13 @@ data Train {
 }
   where allowance is not some(bytes) or page_bytes <= bytes <= 8 * page_bytes,
     "--allowance has to be from 1 to 8 times --page-bytes"
+
+fn Train.sizes(self) -> Sizes {
+  Sizes {
+    page_bytes: @page_bytes,
+    allowance: @allowance else (@page_bytes + @page_bytes.ceil_div(4)),
+  }
+}
 
 data Pack {
   coder: cli.File,
@@ -90,11 +97,6 @@ Refusal is Shown {
   }
 }
 
-table Warning        | message: Literal {
-  out_of_order       | "a higher confidence is wrong more often than a lower one"
-  worse_than_guesses | "the table's odds lose more than the guesses alone; try --fit or a larger --allowance"
-}
-
 const default_stages: List<Wear> = [1000, 3000, 6000, 10_000]
 
 fn run_simulate(folder: Path, options: Simulate) {
@@ -118,55 +120,40 @@ fn refuse_to_overwrite(out: Path?, inputs: [Path]) {
   }
 }
 
-fn run_train(folder: Path, out: Path?, options: Train) {
-  page_bytes = options.page_bytes
-  sizes = Sizes {
-    page_bytes,
-    allowance: options.allowance else (page_bytes + page_bytes.ceil_div(4)),
-  }
-
+fn run_train(folder: Path, options: Train) {
+  (out, sizes) = (options.out?.path(), options.sizes())
   wears = sample_files.list_stages(folder)
   for wear in wears { refuse_to_overwrite(out, sample_files.paths(folder, wear)) }
 
-  var stages = List<Stage>(), warnings = List<(Wear, Warning)>()
-  var sections: List<Text> = [reports.legend]
-  for wear in wears {
+  trained = wears.map(wear => {
     trial = Trial(sample_files.load(folder, wear), sizes)
-
-    // The report compares both sizes of table, but only the coder's own has to be possible.
-    var compared = List<Entry>()
-    for bits in 1..=2 {
-      is_chosen = bits == options.confidence_bits
-      plain = training.train(trial.tallies, bits) catch reason {
-        if is_chosen { fail Refusal.untrainable(wear, reason) }
-        continue
-      }
-
-      fitted = if options.fit { fitting.fit(plain, trial) } else { none }
-      table = fitted else plain
-      entry = reports.measure(table, trial, is_fitted: fitted is not none)
-      if is_chosen {
-        stages.push(Stage { wear, table })
-        if not training.is_in_order(table, trial.tallies) { warnings.push((wear, :out_of_order)) }
-        if not options.fit and reports.is_worse_than_guesses(entry.rows, sizes.allowance) {
-          warnings.push((wear, :worse_than_guesses))
-        }
-      }
-
-      compared.push(entry)
+    stages.train(wear, trial, options.confidence_bits, options.fit) catch reason {
+      fail Refusal.untrainable(wear, reason)
     }
-
-    sections.push(reports.describe_stage(wear, trial, compared))
-  }
+  })
 
   // The warnings come first, since a closed pipe can end the run after the coder has been saved.
-  for (wear, warning) in warnings { Log.line("flashconf: at wear {wear}, {warning.message}") }
-
+  for result in trained { print_warnings(result) }
   if out is some(path) {
-    io.save_or_print(path, add => add("{json.encode(Coder { sizes, stages })}\n"))
+    save_coder(path, Coder { sizes, stages: trained.map(result => result.stage) })
   }
 
-  io.with_stdout(add => add(sections.join("\n")))
+  print_report(trained.map(result => result.section))
+}
+
+fn print_warnings(trained: stages.Trained) {
+  for warning in trained.warnings {
+    Log.line("flashconf: at wear {trained.stage.wear}, {warning.message}")
+  }
+}
+
+// Takes a section for each stage.
+fn print_report(sections: [Text]) {
+  io.with_stdout(add => add("{reports.legend}\n{sections.join("\n")}"))
+}
+
+fn save_coder(path: Path, coder: Coder) {
+  io.save_or_print(path, add => add("{json.encode(coder)}\n"))
 }
 
 fn read_coder(path: Path) -> Coder {
@@ -184,15 +171,14 @@ fn run_check(coder_path: Path, folder: Path) {
   claim training.train never called and training.table_with never called
 
   coder = read_coder(coder_path)
-  var sections: List<Text> = [reports.legend]
-  for wear in sample_files.list_stages(folder) {
+  sections = sample_files.list_stages(folder).map(wear => {
     table = saved_table(coder, wear)
     trial = Trial(sample_files.load(folder, wear), coder.sizes)
     if trial.cell_count() == 0 { fail Refusal.no_cells(wear) }
-    sections.push(reports.describe_stage(wear, trial, [reports.measure(table, trial)]))
-  }
+    reports.describe_stage(wear, trial, [reports.measure(table, trial)])
+  })
 
-  io.with_stdout(add => add(sections.join("\n")))
+  print_report(sections)
 }
 
 // Reads the coder for a command that turns `file` into `out`.
@@ -240,7 +226,7 @@ fn run_unpack(options: Unpack) {
 fn run(command: Command) {
   match command {
     :simulate(folder, options) => run_simulate(folder.path(), options)
-    :train(folder, options) => run_train(folder.path(), options.out?.path(), options)
+    :train(folder, options) => run_train(folder.path(), options)
     :check(coder, folder) => run_check(coder.path(), folder.path())
     :pack(options) => run_pack(options)
     :unpack(options) => run_unpack(options)
