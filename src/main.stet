@@ -7,7 +7,7 @@ import json
 import ./coders { Coder, PageBytes, Sizes }
 import ./evidence { Wear }
 import ./odds { Lookup }
-import ./outputs { WouldReplace }
+import ./outputs { Route }
 import ./reports
 import ./sample_files
 import ./simulation
@@ -83,7 +83,6 @@ type Refusal =
   | bad_coder(json.Error)
   | no_such_stage(Wear, known: List<Wear>)
   | no_cells(Wear)
-  | output_is_input
 
 Refusal is Shown {
   fn text(self) -> LogLine {
@@ -92,7 +91,6 @@ Refusal is Shown {
       :bad_coder(reason) => "the coder isn't valid: {reason}"
       :no_such_stage(wear, known) => "the coder has no table for wear {wear}, only for {known}"
       :no_cells(wear) => "at wear {wear}, the samples have no cells"
-      :output_is_input => "--out is one of the inputs"
     }
   }
 }
@@ -113,17 +111,12 @@ fn run_simulate(folder: Path, options: Simulate) {
   }
 }
 
-fn refuse_to_overwrite(out: Path?, inputs: [Path]) {
-  path = out else return
-  for input in inputs {
-    if io.is_same_file(path, input) { fail Refusal.output_is_input }
-  }
-}
-
 fn run_train(folder: Path, options: Train) {
   (out, sizes) = (options.out?.path(), options.sizes())
   wears = sample_files.list_stages(folder)
-  for wear in wears { refuse_to_overwrite(out, sample_files.paths(folder, wear)) }
+  for wear in wears {
+    outputs.protect_inputs(out, sample_files.paths(folder, wear))
+  }
 
   trained = wears.map(wear => {
     trial = Trial(sample_files.load(folder, wear), sizes)
@@ -181,46 +174,29 @@ fn run_check(coder_path: Path, folder: Path) {
   print_report(sections)
 }
 
-// Reads the coder for a command that turns `file` into `out`.
-fn load_coder(path: Path, file: Path?, out: Path?) -> Coder {
-  refuse_to_overwrite(out, [path])
-  if file is some(input) {
-    refuse_to_overwrite(out, [input])
-  } else if out is some(target) and io.stat(target)?.kind == :file {
-    // Only a file is replaced, so a terminal or /dev/null may be both the input and the output.
-    refuse_to_overwrite(out, ["/dev/stdin"])
-  }
-
-  read_coder(path)
-}
-
 fn run_pack(options: Pack) {
-  (file, out) = (options.file?.path(), options.out?.path())
-  coder = load_coder(options.coder.path(), file, out)
+  route = Route.checked(options.coder.path(), options.file?.path(), options.out?.path())
+  coder = read_coder(options.coder.path())
   table = saved_table(coder, options.wear)
 
-  var input = io.reader_or_stdin(file), summary = transfer.Summary {}
-  outputs.write(out, file, add => summary = transfer.pack(edit input, table, coder.sizes, add))
+  var input = route.open_source(), summary = transfer.Summary {}
+  route.write(add => summary = transfer.pack(edit input, table, coder.sizes, add))
   if summary.cut_count > 0 {
     Log.line("flashconf: {summary.cut_count} of {summary.page_count} pages dropped some detail")
   }
 }
 
 fn run_unpack(options: Unpack) {
-  (file, out) = (options.file?.path(), options.out?.path())
-  coder = load_coder(options.coder.path(), file, out)
+  route = Route.checked(options.coder.path(), options.file?.path(), options.out?.path())
+  coder = read_coder(options.coder.path())
   lookup = if options.wear is some(wear) and options.odds_step is some(step) {
     Lookup(saved_table(coder, wear), step)
   } else {
     none
   }
 
-  var input = io.reader_or_stdin(file)
-  outputs.write(
-    out,
-    file,
-    add => transfer.unpack(edit input, coder.top_confidence(), coder.sizes, lookup, add),
-  )
+  var input = route.open_source()
+  route.write(add => transfer.unpack(edit input, coder.top_confidence(), coder.sizes, lookup, add))
 }
 
 fn run(command: Command) {
@@ -236,15 +212,8 @@ fn run(command: Command) {
 fn main() -> u8 {
   command = cli.read<Command>("flashconf") catch e { return cli.report(e) }
   run(command) catch e {
-    exit_code: u8 = if e is io.Error(_)
-        | WouldReplace(_)
-        | Refusal(:output_is_input | :no_such_stage(_, _)) {
-      2
-    } else {
-      1
-    }
-
-    return io.report(exit_code, "flashconf: {e}")
+    is_usage_or_file_error = e is io.Error(_) | outputs.Refusal(_) | Refusal(:no_such_stage(_, _))
+    return io.report(if is_usage_or_file_error { 2 } else { 1 }, "flashconf: {e}")
   }
 
   0
