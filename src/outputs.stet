@@ -4,6 +4,7 @@
 import file_changes
 import io
 import system { Disk }
+import ./transfer { AddPage }
 
 pub table Refusal | message: Literal {
   is_input        | "--out is one of the inputs"
@@ -42,10 +43,8 @@ fn Route.source_path(self) -> Path { @source else "/dev/stdin" }
 
 pub fn Route.open_source(self) -> io.Reader { io.reader_or_stdin(@source) }
 
-// `fill` passes each page to the function that it's given, with whether it may have to wait for
-// input before it has another.
-pub fn Route.write<E>(self, fill: fn(fn([u8], Bool) fails io.Error) fails E | io.Error)
-    fails E | io.Error | Refusal {
+// Writes each page that `fill` passes to the function that it's given.
+pub fn Route.write<E>(self, fill: fn(AddPage) fails E | io.Error) fails E | io.Error | Refusal {
   if @out is some(path) {
     match destination_of(path) {
       :standard_output => print_pages(fill)
@@ -58,23 +57,22 @@ pub fn Route.write<E>(self, fill: fn(fn([u8], Bool) fails io.Error) fails E | io
 }
 
 // Standard output is flushed before any wait.
-fn print_pages<E>(fill: fn(fn([u8], Bool) fails io.Error) fails E | io.Error) fails E | io.Error {
+fn print_pages<E>(fill: fn(AddPage) fails E | io.Error) fails E | io.Error {
   io.with_stdout(add => fill((page, _) => add(page)))
 }
 
 // `save_or_print` would hold a stream's pages back until it had 64 KB.
-fn stream_pages<E>(out: Path, fill: fn(fn([u8], Bool) fails io.Error) fails E | io.Error)
-    fails E | io.Error {
+fn stream_pages<E>(out: Path, fill: fn(AddPage) fails E | io.Error) fails E | io.Error {
   file_changes.write_from(file_changes.create(out), 0, (edit stream) => {
-    fill((page, may_wait) => {
+    fill((page, next) => {
       stream.add(page)
-      if may_wait { stream.flush() }
+      if next is :may_wait { stream.flush() }
     })
   })
 }
 
 // Writes a file all or nothing.
-fn Route.save_pages<E>(self, out: Path, fill: fn(fn([u8], Bool) fails io.Error) fails E | io.Error)
+fn Route.save_pages<E>(self, out: Path, fill: fn(AddPage) fails E | io.Error)
     fails E | io.Error | Refusal {
   // Anything but a regular file hides where its pages come from, so they may come from `out`.
   is_source_hidden = not is_regular_file(@source_path())

@@ -1,5 +1,4 @@
-// Runs a coder over a stream of pages, holding only a few of them at a time. Each finished
-// page is passed to `add`, with whether there may be a wait for the next.
+// Runs a coder over a stream of pages, holding only a few of them at a time.
 
 import io
 import ./coders { Sizes }
@@ -19,19 +18,20 @@ pub BadPage is Shown {
   }
 }
 
+// Whether the page after a finished one is at hand, or there may be a wait for input first.
+pub type NextPage = ready | may_wait
+
+// Takes each page as it's finished.
+pub type AddPage = fn([u8], NextPage) fails io.Error
+
 pub data Summary { page_count: Size = 0, cut_count: Size = 0 }
 
-pub fn pack(
-  edit input: io.Reader,
-  table: Table,
-  sizes: Sizes,
-  add: fn([u8], Bool) fails io.Error,
-) -> Summary {
+pub fn pack(edit input: io.Reader, table: Table, sizes: Sizes, add: AddPage) -> Summary {
   var summary = Summary {}, packer = Packer(), packed = List.filled(sizes.allowance, u8(0))
   while has_page(edit input, sizes.cell_count(), summary.page_count + 1) {
     is_whole = packer.pack(table, input.buffered()[..sizes.cell_count()], edit packed)
     input.skip(sizes.cell_count())
-    add(packed, may_wait(input, sizes.cell_count()))
+    add(packed, next_page(input, sizes.cell_count()))
     summary.page_count += 1
     summary.cut_count += Int(not is_whole)
   }
@@ -40,13 +40,7 @@ pub fn pack(
 }
 
 // With a lookup, each cell is written as its log odds.
-pub fn unpack(
-  edit input: io.Reader,
-  top: Confidence,
-  sizes: Sizes,
-  lookup: Lookup?,
-  add: fn([u8], Bool) fails io.Error,
-) {
+pub fn unpack(edit input: io.Reader, top: Confidence, sizes: Sizes, lookup: Lookup?, add: AddPage) {
   var page = 1, cells = List.filled(sizes.cell_count(), u8(0))
   while has_page(edit input, sizes.allowance, page) {
     pages.unpack(input.buffered()[..sizes.allowance], top, edit cells) catch damage {
@@ -55,14 +49,14 @@ pub fn unpack(
 
     if lookup is some(to_odds) { to_odds.apply(edit cells) }
     input.skip(sizes.allowance)
-    add(cells, may_wait(input, sizes.allowance))
+    add(cells, next_page(input, sizes.allowance))
     page += 1
   }
 }
 
-// Whether the next page may take a wait. Only a regular file has a size, and it never waits.
-fn may_wait(input: io.Reader, page_size: Size) -> Bool {
-  input.buffered().size < page_size and input.size() is none
+// Only a regular file has a size, and it never waits.
+fn next_page(input: io.Reader, page_size: Size) -> NextPage {
+  if input.buffered().size < page_size and input.size() is none { :may_wait } else { :ready }
 }
 
 // Buffers the next page, or returns false if the input ends just before it.
