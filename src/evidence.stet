@@ -1,6 +1,6 @@
 // Counts cells by what was written to them, and measures how much that leaves unknown.
 
-import ./tables { Bit }
+import ./tables { Bit, Confidence, Table }
 
 pub const reading_count = 256
 
@@ -64,4 +64,16 @@ pub fn histogram(samples: Samples) -> Histogram {
   }
 
   tallies
+}
+
+// The cells in one of a table's bands, and what the table sends for them.
+pub data Band { guess: Bit, confidence: Confidence, tally: Tally }
+
+// Returns the table's bands, from the lowest readings up.
+pub fn bands(table: Table, tallies: Histogram) -> List<Band> {
+  table.band_ranges().map(((first, end)) => Band {
+    guess: table.guess(u8(first)),
+    confidence: table.confidence(u8(first)),
+    tally: total(tallies[first..end]),
+  })
 }

@@ -3,7 +3,7 @@
 import masks
 import parallel
 import ./coders { PageBytes }
-import ./evidence { Histogram }
+import ./evidence { Band, Histogram }
 import ./pages { Packer }
 import ./round_trip
 import ./tables { Bit, Confidence, Table }
@@ -47,11 +47,10 @@ fn Mix.cost(self, guess: Bit, log_odds: F64) -> F64 {
 // any pattern in what was written, though the fine readings get no credit for it.
 fn Delivery.mixes(self, table: Table, tallies: Histogram) -> [Mix; 2 * confidence_count] {
   var mixes = [Mix {}; 2 * confidence_count]
-  for band, (first, end) in table.band_ranges() {
-    tally = evidence.total(tallies[first..end])
+  for band, Band { guess, tally, .. } in evidence.bands(table, tallies) {
     if tally.cells() == 0 { continue }
     for confidence, count in @arrivals[band] {
-      edit mix = mixes[pages.cell_byte(table.guess(u8(first)), confidence)]
+      edit mix = mixes[pages.cell_byte(guess, confidence)]
       share = F64(count) / F64(tally.cells())
       mix.zeros += share * F64(tally.zeros)
       mix.ones += share * F64(tally.ones)
@@ -87,11 +86,10 @@ pub fn Delivery.bits_at_odds(self, table: Table, tallies: Histogram) -> F64 {
 // odds can be better than it deserves.
 pub fn least_bits_at_odds(table: Table, tallies: Histogram) -> F64 {
   var best_case = Delivery {}
-  for band, (first, end) in table.band_ranges() {
-    (tally, guess) = (evidence.total(tallies[first..end]), table.guess(u8(first)))
+  for band, Band { guess, confidence: highest, tally } in evidence.bands(table, tallies) {
     mix = Mix { zeros: F64(tally.zeros), ones: F64(tally.ones) }
     var cheapest: Confidence = 0
-    for confidence in 1..=table.confidence(u8(first)) {
+    for confidence in 1..=highest {
       cost = mix.cost(guess, table.log_odds(guess, confidence))
       if cost < mix.cost(guess, table.log_odds(guess, cheapest)) { cheapest = confidence }
     }

@@ -66,7 +66,7 @@ pub fn table_with(tallies: Histogram, low_bit: Bit, boundaries: [Boundary]) -> T
 // Whether no confidence is wrong more often than a lower one with the same guess. A trained table
 // only fails this if the samples support fewer levels than it has to have.
 pub fn is_in_order(table: Table, tallies: Histogram) -> Bool {
-  bands = table.band_ranges().map(((first, end)) => evidence.total(tallies[first..end]))
+  bands = evidence.bands(table, tallies).map(band => band.tally)
   middle = bands.size / 2
   levels.are_in_order(bands[..middle].reversed(), table.low_bit)
     and levels.are_in_order(bands[middle..], 1 - table.low_bit)
