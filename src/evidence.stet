@@ -1,6 +1,6 @@
 // Counts cells by what was written to them, and measures how much that leaves unknown.
 
-import ./tables { Bit, Confidence, Table }
+import ./tables { Bit, Boundary, Confidence, Table }
 
 pub const reading_count = 256
 
@@ -64,6 +64,23 @@ pub fn histogram(samples: Samples) -> Histogram {
   }
 
   tallies
+}
+
+// Readings below the boundary are guessed to be `low_bit`, and the rest to be the other bit.
+pub data Guess { low_bit: Bit, boundary: Boundary }
+
+pub fn Guess.of(table: Table) -> Guess {
+  Guess { low_bit: table.low_bit, boundary: table.guess_boundary() }
+}
+
+// Returns the cells below the boundary, and the rest.
+pub fn Guess.sides(self, tallies: Histogram) -> [Tally; 2] {
+  [total(tallies[..@boundary]), total(tallies[@boundary..])]
+}
+
+pub fn Guess.wrong(self, tallies: Histogram) -> Int {
+  [below, above] = @sides(tallies)
+  below.wrong(@low_bit) + above.wrong(1 - @low_bit)
 }
 
 // The cells in one of a table's bands, and what the table sends for them.

@@ -98,15 +98,15 @@ Refusal is Shown {
 const default_stages: List<Wear> = [1000, 3000, 6000, 10_000]
 
 fn run_simulate(folder: Path, options: Simulate) {
-  stages = Set.of(if options.wear.is_empty() { default_stages } else { options.wear })
-  for wear in stages {
+  wears = Set.of(if options.wear.is_empty() { default_stages } else { options.wear })
+  for wear in wears {
     for path in sample_files.paths(folder, wear) {
       if io.exists(path) { fail io.error(path, :exists) }
     }
   }
 
   io.make_folders(folder)
-  for wear in stages {
+  for wear in wears {
     sample_files.save(folder, wear, simulation.simulate(wear, options.bytes, options.seed))
   }
 }

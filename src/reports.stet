@@ -2,7 +2,7 @@
 
 import unicode
 import ./coders { Sizes }
-import ./evidence { Histogram, Tally, Wear }
+import ./evidence { Guess, Wear }
 import ./tables { Table }
 import ./trials { Trial }
 
@@ -29,7 +29,7 @@ pub data Entry { table: Table, rows: List<Row>, is_fitted: Bool }
 // Gives the table a row for each allowance that the report shows.
 pub fn measure(table: Table, trial: Trial, is_fitted: Bool = false) -> Entry {
   // These bits stay unknown if the controller is sent only the guesses.
-  guessed = evidence.unknown_bits(sides(table, trial.tallies))
+  guessed = evidence.unknown_bits(Guess.of(table).sides(trial.tallies))
   most = guessed - trial.fine_bits
   rows = allowances_to_try(trial.sizes).map(allowance => {
     delivery = trial.deliver_at(table, allowance)
@@ -60,19 +60,11 @@ pub fn is_worse_than_guesses(rows: [Row], allowance: Size) -> Bool {
   )
 }
 
-// Returns the cells below the best-guess boundary, and the rest.
-fn sides(table: Table, tallies: Histogram) -> [Tally; 2] {
-  boundary = table.guess_boundary()
-  [evidence.total(tallies[..boundary]), evidence.total(tallies[boundary..])]
-}
-
 // The tables all make the same guess.
 pub fn describe_stage(wear: Wear, trial: Trial, entries: [Entry]) -> Text {
   require entries.size > 0
 
-  low_bit = entries[0].table.low_bit
-  [below, above] = sides(entries[0].table, trial.tallies)
-  (cells, wrong) = (below.plus(above).cells(), below.wrong(low_bit) + above.wrong(1 - low_bit))
+  (cells, wrong) = (trial.cell_count(), Guess.of(entries[0].table).wrong(trial.tallies))
 
   var text = "Wear {wear}: {cells.with_commas()} cells, {wrong.with_commas()} guessed wrong\n"
   for Entry { table, rows, is_fitted } in entries {

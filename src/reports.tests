@@ -1,5 +1,5 @@
 import random
-import ./evidence { Samples }
+import ./evidence { Histogram, Samples }
 import ./pages { Packer }
 import ./training
 

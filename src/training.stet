@@ -1,6 +1,6 @@
 // Makes a boundary table from the tallies of one stage of wear.
 
-import ./evidence { Histogram, reading_count }
+import ./evidence { Guess, Histogram, reading_count }
 import ./levels
 import ./tables { Bit, Boundary, ConfidenceBits, Table }
 
@@ -8,14 +8,6 @@ pub table Untrainable | message: Literal {
   no_evidence         | "no boundary guesses the written bits better than always guessing the same"
   mismatch            | "the bits may not match the readings: the best guess is wrong more than nine tenths as often as always guessing the commoner bit"
   no_room             | "the best-guess boundary is too near the end of the scale for the levels"
-}
-
-// Readings below the boundary are guessed to be `low_bit`, and the rest to be the other bit.
-data Guess { low_bit: Bit, boundary: Boundary }
-
-fn Guess.wrong(self, tallies: Histogram) -> Int {
-  evidence.total(tallies[..@boundary]).wrong(@low_bit)
-    + evidence.total(tallies[@boundary..]).wrong(1 - @low_bit)
 }
 
 // How many cells are guessed wrong, if those below the boundary are taken for `low_bit`.
