@@ -4,12 +4,11 @@ import masks
 import parallel
 import ./coders { PageBytes }
 import ./evidence { Band, Histogram }
-import ./pages { Packer }
+import ./pages { Packer, cell_byte_count }
 import ./round_trip
-import ./tables { Bit, Confidence, Table }
+import ./tables { Bit, Confidence, Table, confidence_count }
 
 const max_bands = 8
-const confidence_count = 4
 
 // How many of each band's cells arrived with each confidence.
 pub type Arrivals = [[Size; confidence_count]; max_bands]
@@ -45,8 +44,8 @@ fn Mix.cost(self, guess: Bit, log_odds: F64) -> F64 {
 // A band's zeros and ones are shared out in proportion to where its cells arrived. Which of them
 // were blurred depends on their neighbors, so counting their own bits would credit the coder with
 // any pattern in what was written, though the fine readings get no credit for it.
-fn Delivery.mixes(self, table: Table, tallies: Histogram) -> [Mix; 2 * confidence_count] {
-  var mixes = [Mix {}; 2 * confidence_count]
+fn Delivery.mixes(self, table: Table, tallies: Histogram) -> [Mix; cell_byte_count] {
+  var mixes = [Mix {}; cell_byte_count]
   for band, Band { guess, tally, .. } in evidence.bands(table, tallies) {
     if tally.cells() == 0 { continue }
     for confidence, count in @arrivals[band] {

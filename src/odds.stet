@@ -1,6 +1,6 @@
 // Gives a cell's log odds as a signed byte, for a decoder that counts them in whole steps.
 
-import ./pages
+import ./pages { cell_byte_count }
 import ./tables { Bit, Certainty, Table }
 
 // What one count is worth, in hundredths of log odds.
@@ -33,14 +33,14 @@ spec fn miss(size: Int, certainty: Int, step: Int) -> Int {
 }
 
 // The two's complement byte for each unpacked cell. With one bit of confidence, half are unused.
-pub data Lookup { bytes: [u8; 8] }
+pub data Lookup { bytes: [u8; cell_byte_count] }
 
 pub fn Lookup.new(table: Table, step: Step) -> Lookup {
   claim every cell in 0..2 * table.top_confidence() + 2 {
     i8.wrap(result.bytes[cell]) == in_steps(cell % 2, table.certainty(cell % 2, cell / 2), step)
   }
 
-  var bytes = [u8(0); 8]
+  var bytes = [u8(0); cell_byte_count]
   for confidence in 0..=table.top_confidence() {
     for guess in 0..2 {
       count = in_steps(guess, table.certainty(guess, confidence), step)
@@ -53,7 +53,7 @@ pub fn Lookup.new(table: Table, step: Step) -> Lookup {
 
 // Replaces each unpacked cell by its log odds.
 pub simd fn Lookup.apply(self, edit cells: [u8]) {
-  proved require every cell in cells { cell < 8 }
+  proved require every cell in cells { cell < cell_byte_count }
 
   // A cell's byte depends on nothing but its own guess and confidence.
   claim every at, cell in old cells { cells[at] == @bytes[cell] }

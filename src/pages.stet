@@ -491,6 +491,9 @@ inline fn Writer.put(edit self, bits: u64, count: Int, edit bytes: [u8]) {
 // An unpacked cell is a byte, with the guess in its lowest bit and the confidence above that.
 pub fn cell_byte(guess: Bit, confidence: Confidence) -> u8 { u8(2 * confidence + guess) }
 
+// How many different bytes a cell can arrive as.
+pub const cell_byte_count = 2 * tables.confidence_count
+
 pub table Damaged | message: Literal {
   unfinished      | "a layer runs past its allowance"
   past_the_end    | "it lists a cell beyond its end"
