@@ -12,9 +12,10 @@ import json { Json }
 pub type Bit = Int where 0 <= it <= 1
 pub type Boundary = Int where 1 <= it <= 255
 pub type ConfidenceBits = Int where 1 <= it <= 2
+pub type Confidence = Int where 0 <= it <= 3  // 0 is the most doubtful.
 
-pub const confidence_count = 4                              // with two bits
-pub type Confidence = Int where 0 <= it < confidence_count  // 0 is the most doubtful.
+// How many confidences there are with two bits.
+pub const confidence_count = 4
 
 // The natural logarithm of the odds that a guess is right, in hundredths. It's the size of the
 // log-likelihood ratio that an error-correcting decoder takes.
