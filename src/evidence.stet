@@ -7,7 +7,14 @@ pub const reading_count = 256
 pub type Wear = u32  // how many times the cells have been programmed and erased
 
 // Cells as they were read and written. `written` has a bit for each reading, lowest bit first.
-pub data Samples { readings: List<u8>, written: List<u8> } where readings.size == 8 * written.size
+pub type Samples { pub readonly readings: List<u8>, pub readonly written: List<u8> }
+  claim @readings.size == 8 * @written.size
+
+pub fn Samples.new(take readings: List<u8>, take written: List<u8>) -> Samples {
+  proved require readings.size == 8 * written.size
+
+  Samples { readings, written }
+}
 
 // The cells of some group, by the bit that was written to them.
 pub data Tally { zeros: Size = 0, ones: Size = 0 }

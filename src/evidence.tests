@@ -1,5 +1,5 @@
 test "bits are paired with readings lowest first" {
-  tallies = histogram(Samples { readings: [7, 7, 7, 0, 0, 255, 9, 9], written: [0b1010_0011] })
+  tallies = histogram(Samples([7, 7, 7, 0, 0, 255, 9, 9], [0b1010_0011]))
   expect tallies[7] == Tally { zeros: 1, ones: 2 }
   expect tallies[0] == Tally { zeros: 2 }
   expect tallies[255] == Tally { ones: 1 }

@@ -31,7 +31,7 @@ fn Scene.trial(self) -> Trial {
     u8(if rng.below(64) == 0 { rng.below(256) } else { (@middle + @step * steps).clamp(0, 255) })
   })
 
-  Trial(Samples { readings, written }, @sizes())
+  Trial(Samples(readings, written), @sizes())
 }
 
 // Reads a table's loss from the report, and whether it cut any page.

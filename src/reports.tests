@@ -24,7 +24,7 @@ test "no allowance beats the fine readings, though all of the zeros were written
     u8((mean + spread * rng.normal()).to_int_clamped(0, 255))
   })
 
-  samples = Samples { readings, written }
+  samples = Samples(readings, written)
   table = training.train(evidence.histogram(samples), 2)
   lost = reported("bits lost", samples, table, Sizes { page_bytes: 4096, allowance: 5120 })
   expect lost.min() == lost.last() and lost[lost.size - 1] > 0.0
@@ -66,7 +66,7 @@ fn Scene.fixed_table(self) -> Table {
 fn Scene.column(self, heading: Str, cells: [(u8, u8)], table: Table) -> List<F64> {
   var written = List.filled(@byte_count, u8(0))
   for at, cell in cells { written[at / 8] |= cell.1 << (at % 8) }
-  reported(heading, Samples { readings: cells.map(cell => cell.0), written }, table, @sizes())
+  reported(heading, Samples(cells.map(cell => cell.0), written), table, @sizes())
 }
 
 fn Scene.losses(self, cells: [(u8, u8)]) -> List<F64> {

@@ -39,15 +39,13 @@ fn parse_wear(text: Str) -> Wear? {
 }
 
 pub fn load(folder: Path, wear: Wear) -> Samples {
-  claim if succeeds { result.readings.size == 8 * result.written.size }
-
   readings = io.read(readings_path(folder, wear))
   written = io.read(bits_path(folder, wear))
   if readings.size != 8 * written.size {
     fail BadSamples.unpaired(wear, readings.size, 8 * written.size)
   }
 
-  Samples { readings, written }
+  Samples(readings, written)
 }
 
 pub type BadSamples = no_stages | name(Text) | unpaired(Wear, readings: Int, bits: Int)

@@ -40,5 +40,5 @@ pub fn simulate(wear: Wear, byte_count: Size, seed: u32) -> Samples {
     }
   })
 
-  Samples { readings, written }
+  Samples(readings, written)
 }
