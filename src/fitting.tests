@@ -1,7 +1,7 @@
 import random
 import ./coders { Sizes }
 import ./evidence { Histogram, Samples }
-import ./reports
+import ./fixtures/printed { reported_rows, starred }
 import ./tables { Boundary }
 
 // Generated lists are short and uniform, so a test draws one of these and makes samples from it.
@@ -34,14 +34,6 @@ fn Scene.trial(self) -> Trial {
   Trial(Samples(readings, written), @sizes())
 }
 
-// Reads a table's loss from the report, and whether it cut any page.
-fn reported(table: Table, trial: Trial) -> (F64, Bool) {
-  report = reports.describe_stage(0, trial, [reports.measure(table, trial)])
-  row = report.lines().first_where(line => line.contains("*")) else panic("the coder has a row")
-  [_, _, _, _, cut, loss] = row.words().list() else panic("the row has all of its columns")
-  (loss.to_float() else panic("it's a number"), not cut.starts_with("0/"))
-}
-
 // Returns every table that differs from this one in just one boundary, other than the best guess's.
 fn single_moves(table: Table, tallies: Histogram) -> List<Table> {
   var moves = List<Table>()
@@ -64,22 +56,22 @@ fn Scene.expect_rules(self) {
   trial = @trial()
   tallies = trial.tallies
   plain = training.train(tallies, @bits) catch _ { return }
-  (plain_loss, is_cut) = reported(plain, trial)
+  plain_row = starred(reported_rows(plain, trial))
   fitted = fit(plain, trial)
-  if not is_cut {
+  if not plain_row.is_cut {
     expect fitted is none
     return
   }
 
   chosen = fitted else plain
-  (loss, _) = reported(chosen, trial)
+  (loss, plain_loss) = (starred(reported_rows(chosen, trial)).lost_at_odds, plain_row.lost_at_odds)
   expect loss == trial.loss(chosen)
   expect if fitted is none { loss == plain_loss } else { loss < plain_loss }
 
   middle = plain.guess_boundary()
   widest: Boundaries = if @bits == 1 { [1, middle, 255] } else { [1, 2, 3, middle, 253, 254, 255] }
-
-  expect loss <= reported(training.table_with(tallies, plain.low_bit, widest), trial).0
+  widest_table = training.table_with(tallies, plain.low_bit, widest)
+  expect loss <= starred(reported_rows(widest_table, trial)).lost_at_odds
   for moved in single_moves(chosen, tallies) { expect trial.loss(moved) >= loss }
 
   // It's a rival, and the farthest out of those that agree with it.

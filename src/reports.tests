@@ -1,19 +1,8 @@
 import random
 import ./evidence { Histogram, Samples }
+import ./fixtures/printed { PrintedRow, reported_rows }
 import ./pages { Packer }
 import ./training
-
-// Returns a column of the report's losses, from the smallest allowance to no limit.
-fn reported(heading: Str, samples: Samples, table: Table, sizes: Sizes) -> List<F64> {
-  trial = Trial(samples, sizes)
-  report = describe_stage(0, trial, [measure(table, trial)])
-  lines = report.lines()
-  top = lines.find_where(line => line.contains(heading)) else panic("the column is missing")
-
-  // Each figure ends just where its heading does.
-  end = lines[top].cut_text(heading).0.size + heading.size
-  lines[top + 1..].map(row => row[..end].cut_last(' ').1?.to_float() else panic("it's a number"))
-}
 
 test "no allowance beats the fine readings, though all of the zeros were written first" {
   // The ones are spread more widely, so their pages are blurred more than those of the zeros.
@@ -24,9 +13,8 @@ test "no allowance beats the fine readings, though all of the zeros were written
     u8((mean + spread * rng.normal()).to_int_clamped(0, 255))
   })
 
-  samples = Samples(readings, written)
-  table = training.train(evidence.histogram(samples), 2)
-  lost = reported("bits lost", samples, table, Sizes { page_bytes: 4096, allowance: 5120 })
+  trial = Trial(Samples(readings, written), Sizes { page_bytes: 4096, allowance: 5120 })
+  lost = reported_rows(training.train(trial.tallies, 2), trial).map(row => row.lost)
   expect lost.min() == lost.last() and lost[lost.size - 1] > 0.0
 }
 
@@ -63,14 +51,14 @@ fn Scene.fixed_table(self) -> Table {
   if @has_two_bits { two_bits } else { one_bit }
 }
 
-fn Scene.column(self, heading: Str, cells: [(u8, u8)], table: Table) -> List<F64> {
+fn Scene.rows(self, cells: [(u8, u8)], table: Table) -> List<PrintedRow> {
   var written = List.filled(@byte_count, u8(0))
   for at, cell in cells { written[at / 8] |= cell.1 << (at % 8) }
-  reported(heading, Samples(cells.map(cell => cell.0), written), table, @sizes())
+  reported_rows(table, Trial(Samples(cells.map(cell => cell.0), written), @sizes()))
 }
 
 fn Scene.losses(self, cells: [(u8, u8)]) -> List<F64> {
-  @column("bits lost", cells, @fixed_table())
+  @rows(cells, @fixed_table()).map(row => row.lost)
 }
 
 test "dropping detail never gains evidence, and never loses more than the guesses alone" (
@@ -150,13 +138,12 @@ test "each row has what a decoder loses at the table's odds, which is never less
     scene.fixed_table()
   }
 
-  lost = scene.column("bits lost", cells, table)
-  at_odds = scene.column("at table's odds", cells, table)
+  rows = scene.rows(cells, table)
   allowances = allowances_to_try(scene.sizes())
-  expect at_odds.size == allowances.size
-  for row, allowance in allowances {
-    arrived = arriving(cells.map(cell => cell.0), table, scene.page_bytes, allowance)
-    expect (at_odds[row] - decoder_loss(cells, arrived, table)).abs() <= 0.0501
-    expect at_odds[row] >= lost[row]
+  expect rows.size == allowances.size
+  for at, row in rows {
+    arrived = arriving(cells.map(cell => cell.0), table, scene.page_bytes, allowances[at])
+    expect (row.lost_at_odds - decoder_loss(cells, arrived, table)).abs() <= 0.0501
+    expect row.lost_at_odds >= row.lost
   }
 }

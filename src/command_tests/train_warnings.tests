@@ -4,7 +4,9 @@ import json
 import server/scenarios { CommandResult, read_file, run_command, write_file }
 import ../coders { Coder }
 import ../evidence { Wear }
-import ../fixtures/printed { legend, odds_warning, only_size, order_warning, unpacked_cells }
+import ../fixtures/printed {
+  legend, odds_warning, only_size, order_warning, read_rows, starred, unpacked_cells,
+}
 import ../fixtures/stage_files { CoarseStage, Room, write_small_stage, write_stuck_stage }
 import ../main { refusal, with_tool }
 import ../tables { ConfidenceBits, Table }
@@ -211,13 +213,8 @@ fn misleads(table: Table, readings: [u8]) -> Bool {
 
 // Reads the rule for the warning about the table's odds off the printed rows of one table.
 fn shows_worse_than_guesses(section: Str) -> Bool {
-  rows = (section.cut_text("at table's odds\n").1 else panic("it has losses")).lines()
-  starred = rows.first_where(row => row.contains("*")) else panic("the coder has a row")
-  [_, _, _, _, cut, at_odds] = starred.words().list() else panic("the row has all of its columns")
-  [.., lost, _, _, _] = rows[0].words().list() else panic("the row has all of its columns")
-  not cut.starts_with("0/")
-    and (at_odds.to_float() else panic("it's a number"))
-      > (lost.to_float() else panic("it's a number"))
+  rows = read_rows(section)
+  starred(rows).is_cut and starred(rows).lost_at_odds > rows[0].lost
 }
 
 test "train warns of just the stages whose saved tables mislead or lose too much, in order of wear" (
