@@ -1,7 +1,5 @@
+import ./fixtures/fixed_tables { one_bit, two_bits }
 import ./simulation
-
-const one_bit = Table(0, [120, 131, 140], [9, 1, 1, 9])
-const two_bits = Table(1, [110, 118, 125, 131, 137, 143, 150], [9, 5, 3, 1, 1, 3, 5, 9])
 
 type Few = Int where 1 <= it <= 40
 

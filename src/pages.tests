@@ -1,4 +1,5 @@
 import random
+import ./fixtures/bit_order { bytes_of }
 
 const one_bit = Table(1, [100, 110, 120], [9, 1, 1, 9])
 const two_bits = Table(0, [70, 80, 90, 100, 110, 120, 130], [9, 5, 3, 1, 1, 3, 5, 9])
@@ -73,12 +74,6 @@ fn plain_bits(table: Table, readings: [u8], allowance: Size) -> List<Int> {
 
 fn exact_cells(table: Table, readings: [u8]) -> List<u8> {
   readings.map(reading => cell_byte(table.guess(reading), table.confidence(reading)))
-}
-
-fn bytes_of(bits: [Int], size: Size) -> List<u8> {
-  var bytes = List.filled(size, u8(0))
-  for at, bit in bits { bytes[at / 8] |= u8(bit) << (at % 8) }
-  bytes
 }
 
 // Generated lists are short and uniform, so a test draws one of these and makes a page from it.

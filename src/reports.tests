@@ -1,5 +1,7 @@
 import random
 import ./evidence { Histogram, Samples }
+import ./fixtures/bit_order { bytes_of }
+import ./fixtures/fixed_tables { one_bit, two_bits }
 import ./fixtures/printed { PrintedRow, reported_rows }
 import ./pages { Packer }
 import ./training
@@ -17,9 +19,6 @@ test "no allowance beats the fine readings, though all of the zeros were written
   lost = reported_rows(training.train(trial.tallies, 2), trial).map(row => row.lost)
   expect lost.min() == lost.last() and lost[lost.size - 1] > 0.0
 }
-
-const two_bits = Table(1, [110, 118, 125, 131, 137, 143, 150], [9, 5, 3, 1, 1, 3, 5, 9])
-const one_bit = Table(0, [120, 131, 140], [9, 1, 1, 9])
 
 // Generated lists are short and uniform, so a test draws one of these and makes samples from it.
 data Scene {
@@ -52,8 +51,7 @@ fn Scene.fixed_table(self) -> Table {
 }
 
 fn Scene.rows(self, cells: [(u8, u8)], table: Table) -> List<PrintedRow> {
-  var written = List.filled(@byte_count, u8(0))
-  for at, cell in cells { written[at / 8] |= cell.1 << (at % 8) }
+  written = bytes_of(cells.map(cell => Int(cell.1)), @byte_count)
   reported_rows(table, Trial(Samples(cells.map(cell => cell.0), written), @sizes()))
 }
 

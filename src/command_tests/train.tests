@@ -4,6 +4,7 @@ import json
 import random
 import server/scenarios { CommandResult, read_file, run_command, write_file }
 import ../coders { Coder }
+import ../fixtures/bit_order { bytes_of }
 import ../fixtures/printed { legend, odds_warning }
 import ../fixtures/stage_files { Room, write_small_stage, write_stuck_stage }
 import ../main { refusal, with_tool }
@@ -182,10 +183,8 @@ test "train saves a table just if its guess avoids a tenth of a constant guess's
 ) with scenarios {
   with_tool(() => {
     cells = stage.cells()
-    var written = List.filled(stage.byte_count, u8(0))
-    for at, (_, bit) in cells { written[at / 8] |= u8(bit) << (at % 8) }
     write_file("s/8.readings", cells.map(cell => cell.0))
-    write_file("s/8.bits", written)
+    write_file("s/8.bits", bytes_of(cells.map(cell => cell.1), stage.byte_count))
     write_stuck_stage("7")  // It has a warning, which a refusal has to hold back.
     write_file("coder", "earlier")
 

@@ -4,6 +4,7 @@ import json
 import server/scenarios { CommandResult, read_file, run_command, write_file }
 import ../coders { Coder }
 import ../evidence { Wear }
+import ../fixtures/bit_order { bytes_of }
 import ../fixtures/printed {
   legend, odds_warning, only_size, order_warning, read_rows, starred, unpacked_cells,
 }
@@ -250,12 +251,8 @@ test "train doesn't warn of a loss that's only greater before it's rounded" with
     // Each reading is guessed right for 606 cells and wrong for 394, so the guesses lose nothing.
     // The table's log odds are 0.43, and not 0.4305, which costs 0.048 bits for a million cells.
     write_file("s/1.readings", List.filled_by(4000, cell => u8(97 + cell / 1000)))
-    var written = List.filled(500, u8(0))
-    for cell in 0..4000 {
-      written[cell / 8] |= u8(Int((cell % 1000 < 394) != (cell < 2000))) << (cell % 8)
-    }
-
-    write_file("s/1.bits", written)
+    written = List.filled_by(4000, cell => Int((cell % 1000 < 394) != (cell < 2000)))
+    write_file("s/1.bits", bytes_of(written, 500))
     result = run_command("train s --page-bytes 500 --allowance 500")
     expect result.stdout.contains("  * 500        0.0      -        1/1              0.0\n")
     expect result.exit_code == 0 and result.stderr == ""
