@@ -1,23 +1,17 @@
 #!/usr/bin/env python3
 # Runs `train --fit` on the default samples, where it has to take under a minute and keep within the
 # owner's losses. Then checks that one core makes the same coder, and that `check` agrees.
-import os
 import re
-import subprocess
 from pathlib import Path
+
+from tool import run
 
 MOST_LOST = {4352: {3000: 260}, 4608: {10000: 35_000}, 5120: {6000: 1950, 10000: 17_000}}
 
 
-def run(*arguments, **variables):
-    command, env = [os.environ["PROGRAM"], *map(str, arguments)], os.environ | variables
-    done = subprocess.run(command, env=env, capture_output=True, check=True, text=True, timeout=60)
-    return done.stdout
-
-
 # Returns each stage's loss at the coder's allowance. Two bits of confidence come last in a stage.
 def losses(report):
-    stages = re.split(r"^Wear (\d+):", report, flags=re.MULTILINE)[1:]
+    stages = re.split(r"^Wear (\d+):", report.decode(), flags=re.MULTILINE)[1:]
     rows = [re.findall(r"\* .* (\S+)", stage)[-1] for stage in stages[1::2]]
     return dict(zip(map(int, stages[::2]), map(float, rows)))
 

@@ -10,80 +10,86 @@ cp samples/7.readings readings
 
 failures=0
 
-# Runs a shell command that reads the file $1 and writes to $out, with each name for that file.
-# The refusal has to say $3, if that's given.
+# Runs a shell line that reads the protected file and writes to $out, with each name for that file.
+# It has to be refused with the message, and leave the file as it was.
 expect_refusal() {
-  cp "$1" original
-  for out in "$1" "./$1" soft hard; do
-    ln -sf "$1" soft
-    ln -f "$1" hard
+  protected=$1 shell_line=$2 message=${3:-one of the inputs}
+  cp "$protected" original
+  for out in "$protected" "./$protected" soft hard; do
+    ln -sf "$protected" soft
+    ln -f "$protected" hard
     code=0
-    (eval "$2") > printed 2> err || code=$?
-    if [ "$code" != 2 ] || ! grep -qe "${3:-one of the inputs}" err || ! cmp -s "$1" original; then
-      echo "with out=$out, exit code $code: $2"
+    (eval "$shell_line") > printed 2> err || code=$?
+    if [ "$code" != 2 ] || ! grep -qe "$message" err || ! cmp -s "$protected" original; then
+      echo "with out=$out, exit code $code: $shell_line"
       failures=$((failures + 1))
-      cp original "$1"
+      cp original "$protected"
     fi
   done
 }
 
-# The arguments are a command, the file that it converts, and the size of a page in that file.
+# Tries a command on a file of pages, which it reads directly or redirected.
 check_conversion() {
-  run="\"\$PROGRAM\" $1 --out \$out"
-  expect_refusal coder "$run $2"
-  expect_refusal coder "$run < $2"
-  for input in "$2" soft hard "< $2" "- < $2" "/dev/stdin < $2" "< soft" "<> $2"; do
-    expect_refusal "$2" "$run $input"
+  command=$1 pages=$2 page_size=$3
+  run="\"\$PROGRAM\" $command --out \$out"
+  expect_refusal coder "$run $pages"
+  expect_refusal coder "$run < $pages"
+  for input in "$pages" soft hard "< $pages" "- < $pages" "/dev/stdin < $pages" \
+    "< soft" "<> $pages"; do
+    expect_refusal "$pages" "$run $input"
   done
 
-  expect_refusal "$2" "{ dd bs=$3 count=1 of=skipped; $run; } < $2"
+  expect_refusal "$pages" "{ dd bs=$page_size count=1 of=skipped; $run; } < $pages"
 
   # Any other file may be replaced, and a device can be both read and written.
   echo earlier > other
-  "$PROGRAM" $1 --out other < "$2"
-  "$PROGRAM" $1 "$2" | cmp - other
-  "$PROGRAM" $1 "$2" --out other < other
-  "$PROGRAM" $1 --out other <> "$2"
-  { dd bs="$3" count=1 of=skipped; "$PROGRAM" $1 --out other; } < "$2"
-  echo unread | "$PROGRAM" $1 "$2" --out other
-  "$PROGRAM" $1 --out /dev/null < /dev/null
+  "$PROGRAM" $command --out other < "$pages"
+  "$PROGRAM" $command "$pages" | cmp - other
+  "$PROGRAM" $command "$pages" --out other < other
+  "$PROGRAM" $command --out other <> "$pages"
+  { dd bs="$page_size" count=1 of=skipped; "$PROGRAM" $command --out other; } < "$pages"
+  echo unread | "$PROGRAM" $command "$pages" --out other
+  "$PROGRAM" $command --out /dev/null < /dev/null
 }
 
 # A pipe hides its source, so its pages may only go where they replace nothing.
 check_pipes() {
-  run="\"\$PROGRAM\" $1 --out \$out"
+  command=$1 pages=$2
+  run="\"\$PROGRAM\" $command --out \$out"
   reason='--out already holds bytes'
-  for input in "" - /dev/stdin "/dev/fd/3 3<&0 < $2"; do
-    expect_refusal "$2" "cat $2 | $run $input" "$reason"
+  for input in "" - /dev/stdin "/dev/fd/3 3<&0 < $pages"; do
+    expect_refusal "$pages" "cat $pages | $run $input" "$reason"
   done
 
-  expect_refusal "$2" "cat $2 > fifo & $run fifo; code=\$?; kill \$!; wait; exit \$code" "$reason"
-  expect_refusal "$2" "$run < /dev/null" "$reason"
+  expect_refusal "$pages" \
+    "cat $pages > fifo & $run fifo; code=\$?; kill \$!; wait; exit \$code" "$reason"
+  expect_refusal "$pages" "$run < /dev/null" "$reason"
 
   # A file that's named is replaced, even if standard output leads to it too.
-  expect_refusal "$2" "out=$2; cat $2 | $run >> $2" "$reason"
+  expect_refusal "$pages" "out=$pages; cat $pages | $run >> $pages" "$reason"
 
   # Nothing is read before the refusal.
-  expect_refusal "$2" "cat $2 | { $run; code=\$?; cmp - $2 && exit \$code; }" "$reason"
+  expect_refusal "$pages" "cat $pages | { $run; code=\$?; cmp - $pages && exit \$code; }" "$reason"
 
   # The file may only get its bytes once the command is under way, as it is after 4 MB of input.
-  cp "$2" long
+  cp "$pages" long
   while [ "$(wc -c < long)" -lt 4000000 ]; do cat long long > longer && mv longer long; done
-  for before in "rm $2" ": > $2"; do
-    expect_refusal "$2" "$before; { cat long; cat original > $2; cat $2; } | $run" "$reason"
+  for before in "rm $pages" ": > $pages"; do
+    expect_refusal "$pages" \
+      "$before; { cat long; cat original > $pages; cat $pages; } | $run" "$reason"
   done
 
   # New files, empty files, devices and pipes have nothing to lose.
-  "$PROGRAM" $1 "$2" > expected
+  "$PROGRAM" $command "$pages" > expected
   rm -f new
   : > empty
   for out in new empty /dev/fd/3 /dev/null; do
-    cat "$2" | "$PROGRAM" $1 --out $out 3> by_descriptor
+    cat "$pages" | "$PROGRAM" $command --out $out 3> by_descriptor
     [ $out = /dev/null ] || cmp $out expected 3< by_descriptor
   done
 
   cat fifo > piped &
-  cat "$2" | "$PROGRAM" $1 --out fifo
+  cat "$pages" | "$PROGRAM" $command --out fifo
   wait
   cmp piped expected
 
@@ -91,7 +97,7 @@ check_pipes() {
   ln -sf /dev/stdout to_stdout
   for out in /dev/stdout /dev/fd/1 to_stdout; do
     cp expected appended
-    cat "$2" | "$PROGRAM" $1 --out $out >> appended
+    cat "$pages" | "$PROGRAM" $command --out $out >> appended
     cat expected expected | cmp - appended
   done
 }

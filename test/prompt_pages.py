@@ -12,14 +12,10 @@ import threading
 import tty
 from pathlib import Path
 
-PROGRAM = os.environ["PROGRAM"]
+from tool import PROGRAM, run
+
 PAGE_COUNT = 12
 PATIENCE = 10  # seconds
-
-
-def run(*arguments, stdin=b""):
-    command = [PROGRAM, *map(str, arguments)]
-    return subprocess.run(command, input=stdin, capture_output=True, check=True).stdout
 
 
 # Each of these returns the descriptor that the bench reads, and the one that the command inherits.

@@ -8,19 +8,14 @@ import functools
 import itertools
 import json
 import math
-import os
 import re
-import subprocess
 from collections import Counter
 from pathlib import Path
 
+from tool import run
+
 PAGE_BYTES = 4096
 PAGE_COUNT = 32
-
-
-def run(*arguments, stdin=b""):
-    command = [os.environ["PROGRAM"], *map(str, arguments)]
-    return subprocess.run(command, input=stdin, capture_output=True, check=True).stdout
 
 
 def unknown_bits(seen, written):
