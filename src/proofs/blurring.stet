@@ -1,5 +1,5 @@
-// Terms and lemmas for the proof that a fitted layer lists every doubtful cell, and has the size
-// that was worked out for it.
+// Terms and lemmas for the proof that `fit_layer` lists every doubtful cell however far it blurs,
+// and that its layer has the size that was worked out for it.
 
 part of pages
 
