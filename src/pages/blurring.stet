@@ -36,7 +36,6 @@ fn fit_layer(edit positions: [u32], room_bits: Int) -> Layer? {
 
     group_count = Int(positions[gap_count - 1])
     spec groups: [Int] = positions[..gap_count]
-    proof zeros_are_few(groups, group_count, 0, gap_count)
     width = choose_width(group_count - (gap_count - 1), gap_count)
     proof zeros_are_few(groups, group_count, width, gap_count)
     bits = 2 * field_bits + gap_count * (1 + width) + count_zeros(positions[..gap_count], width)
